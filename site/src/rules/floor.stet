@@ -1,0 +1,62 @@
+// The floor, and what a press does to it.
+import ./grid { Edge, Grid, Tile }
+import ./lane { Bend }
+
+pub type Floor = Grid<Bend>
+
+pub fn is_bump(floor: Floor, edge: Edge) -> Bool {
+  floor.has_edge(edge) and lane.is_bump(floor.lane_of(edge), edge.at)
+}
+
+pub fn press(edit floor: Floor, pressed: Edge) {
+  require is_bump(floor, pressed)
+  claim floor.width() == old floor.width() and floor.height() == old floor.height()
+  claim every edge: Edge {
+    if floor.has_edge(edge) {
+      (floor.get(edge) != (old floor).get(edge)) == is_moved(old floor, pressed, edge)
+    }
+  }
+
+  var bends: List<Bend> = floor.lane_of(pressed)
+  lane.push(edit bends, pressed.at)
+  floor.set_lane(pressed.axis, pressed.lane, bends)
+}
+
+pub spec fn is_moved(floor: Floor, pressed: Edge, edge: Edge) -> Bool {
+  floor.has_edge(pressed)
+    and edge.axis == pressed.axis
+    and edge.lane == pressed.lane
+    and lane.reaches(floor.lane_of(pressed), pressed.at, edge.at)
+}
+
+// Reads a picture in which each edge is an arrow that points the way that it bulges. This one is a
+// row of two tiles:
+//
+//       ^   v
+//     <   <   >
+//       v   v
+pub fn parse(picture: Str) -> Floor? {
+  var rows = List<List<Bend>>(), levels = List<List<Bend>>()
+  for index, line in picture.lines() {
+    if index % 2 == 0 {
+      levels.push(try parse_arrows(line, "v", "^"))
+    } else {
+      rows.push(try parse_arrows(line, "<", ">"))
+    }
+  }
+
+  width = (try levels.first()).size
+  if levels.any(level => level.size != width) { return none }
+  levels.reverse()
+  Grid.of(rows, List.filled_by(width, column => levels.map(level => level[column])))
+}
+
+fn parse_arrows(line: Str, sea: Str, sky: Str) -> List<Bend>? {
+  var bends = List<Bend>()
+  for arrow in line.words() {
+    if arrow != sea and arrow != sky { return none }
+    bends.push(if arrow == sea { :sea } else { :sky })
+  }
+
+  bends
+}

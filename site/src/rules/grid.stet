@@ -1,0 +1,83 @@
+// A rectangle of tiles, with one value for each edge. An edge between two tiles is stored once, so
+// they can't disagree about it.
+
+// Rows are counted from the top, and columns from the left.
+pub data Tile { row: Int, column: Int }
+
+pub type Axis = row | column
+
+// The edge at position `at` in the lane of a row or a column. See lane.stet for a lane's order.
+pub data Edge { axis: Axis, lane: Int, at: Int }
+
+pub data Sides<T> { left: T, right: T, top: T, bottom: T }
+
+pub type Grid<T> { rows: List<List<T>>, columns: List<List<T>> }
+  claim every row in @rows { row.size == @columns.size + 1 }
+  claim every column in @columns { column.size == @rows.size + 1 }
+
+// Returns none unless every lane has one more edge than it has tiles.
+pub fn Grid.of<T>(take rows: List<List<T>>, take columns: List<List<T>>) -> Grid<T>? {
+  if rows.any(row => row.size != columns.size + 1) { return none }
+  if columns.any(column => column.size != rows.size + 1) { return none }
+  Grid { rows, columns }
+}
+
+pub fn Grid.width(self) -> Size { @columns.size }
+pub fn Grid.height(self) -> Size { @rows.size }
+
+pub fn Grid.lanes(self, axis: Axis) -> [List<T>] {
+  if axis == :row { @rows } else { @columns }
+}
+
+pub fn Grid.has_tile(self, tile: Tile) -> Bool {
+  0 <= tile.row < @height() and 0 <= tile.column < @width()
+}
+
+pub fn Grid.has_edge(self, edge: Edge) -> Bool {
+  lanes = @lanes(edge.axis)
+  0 <= edge.lane < lanes.size and 0 <= edge.at < lanes[edge.lane].size
+}
+
+pub fn Grid.lane_of(self, edge: Edge) -> [T] { @lanes(edge.axis)[edge.lane] }
+
+pub fn Grid.get<T: Copy>(self, edge: Edge) -> T { @lane_of(edge)[edge.at] }
+
+pub fn Grid.sides<T: Copy>(self, tile: Tile) -> Sides<T> {
+  require @has_tile(tile)
+
+  (row, column) = (@rows[tile.row], @columns[tile.column])
+  tiles_below = @height() - 1 - tile.row
+  Sides {
+    left: row[tile.column],
+    right: row[tile.column + 1],
+    top: column[tiles_below + 1],
+    bottom: column[tiles_below],
+  }
+}
+
+pub fn Grid.set_lane(edit self, axis: Axis, lane: Int, take values: List<T>) {
+  require 0 <= lane < @lanes(axis).size and values.size == @lanes(axis)[lane].size
+
+  if axis == :row { @rows[lane] = values } else { @columns[lane] = values }
+}
+
+// The tiles, in reading order.
+pub fn Grid.tiles(self) -> List<Tile> {
+  var tiles = List<Tile>()
+  for row in 0..@height() {
+    for column in 0..@width() { tiles.push(Tile { row, column }) }
+  }
+
+  tiles
+}
+
+pub fn Grid.edges(self) -> List<Edge> {
+  var edges = List<Edge>()
+  for axis in Axis.all {
+    for lane, values in @lanes(axis) {
+      for at in 0..values.size { edges.push(Edge { axis, lane, at }) }
+    }
+  }
+
+  edges
+}
