@@ -1,3 +1,5 @@
+import ./helpers { floor_of, in_column, in_row }
+
 const sample = """
     v   ^
   <   <   >
@@ -5,8 +7,6 @@ const sample = """
   >   <   <
     v   ^
   """
-
-fn floor_of(picture: Str) -> Floor { parse(picture) else panic("that isn't a floor") }
 
 test "a tile has the four edges that the picture draws round it" {
   floor = floor_of(sample)
@@ -18,8 +18,8 @@ test "a tile has the four edges that the picture draws round it" {
 
 test "a press moves only edges in its own row or column" {
   var floor = floor_of(sample)
-  press(edit floor, Edge { axis: :column, lane: 0, at: 1 })
-  press(edit floor, Edge { axis: :row, lane: 1, at: 1 })
+  press(edit floor, in_column(0, 1))
+  press(edit floor, in_row(1, 1))
   expect floor == floor_of("""
       ^   ^
     <   <   >
@@ -31,10 +31,10 @@ test "a press moves only edges in its own row or column" {
 
 test "neither a dent in the rim nor an edge off the floor is a bump" {
   floor = floor_of(sample)
-  expect is_bump(floor, Edge { axis: :row, lane: 0, at: 0 })
-  expect not is_bump(floor, Edge { axis: :row, lane: 1, at: 0 })
-  expect not is_bump(floor, Edge { axis: :row, lane: 2, at: 0 })
-  expect not is_bump(floor, Edge { axis: :column, lane: 0, at: -1 })
+  expect is_bump(floor, in_row(0, 0))
+  expect not is_bump(floor, in_row(1, 0))
+  expect not is_bump(floor, in_row(2, 0))
+  expect not is_bump(floor, in_column(0, -1))
 }
 
 test "a ragged or misspelled picture is refused" {
