@@ -1,0 +1,39 @@
+// A spread says which kind of creature is on each tile, row by row. A puzzle's target is one.
+import ./chart { Kind }
+import ./floor { Floor }
+import ./grid { Tile }
+
+pub type Spread = List<List<Kind>>
+
+pub fn of(floor: Floor) -> Spread {
+  List.filled_by(
+    floor.height(),
+    row => List.filled_by(floor.width(), column => chart.kind_at(floor, Tile { row, column })),
+  )
+}
+
+pub fn matches(floor: Floor, target: Spread) -> Bool {
+  claim result
+    == (target.size == floor.height() and every row in 0..target.size {
+      target[row].size == floor.width() and every column in 0..target[row].size {
+        target[row][column] == chart.kind_at(floor, Tile { row, column })
+      }
+    })
+
+  of(floor) == target
+}
+
+// Reads a word for each row, with each kind's letter, as in "BBc cFF".
+pub fn parse(letters: Str) -> Spread? {
+  var rows: Spread = []
+  for word in letters.words() {
+    var kinds = List<Kind>()
+    for letter in word.chars {
+      kinds.push(try Kind.all.first_where(kind => kind.letter == "{letter}"))
+    }
+
+    rows.push(kinds)
+  }
+
+  rows
+}
