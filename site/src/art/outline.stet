@@ -1,0 +1,69 @@
+// A creature's outline. There are only four curves, and each is both one creature's bump and its
+// neighbor's dent: a fish's nose is the fork of the next fish's tail.
+import ../rules/grid { Grid, Sides, Tile }
+import ./curve { Curve, Percent, Point }
+
+pub const tile_width = 120.0
+pub const tile_height = 96.0
+
+// These run down a tile's side, from its top corner.
+const nose = curve.of("""
+  0,0  -2,6 -5,12 -9,17  -22,25 -34,38 -40,54  -39,57 -36,59 -33,60
+  -35,61 -36,63 -36,65  -29,80 -15,92 0,96
+  """)
+const beak = curve.of("""
+  0,0  5,0 10,1 14,3  23,7 29,14 31,22  37,24 43,27 48,32
+  42,35 35,37 29,38  24,54 26,80 0,96
+  """)
+
+// These run along a tile's top or bottom, from its left corner.
+const fin = curve.of("""
+  0,0  12,-7 28,-8 40,-3  46,12 56,26 76,31  73,23 71,14 72,6
+  73,-2 78,-8 86,-12  95,-4 107,0 120,0
+  """)
+const wing = curve.of("""
+  0,0  14,-4 32,2 50,5  49,0 47,-5 47,-11  41,-17 38,-26 38,-35
+  70,-35 89,-18 95,8  103,7 109,0 120,0
+  """)
+
+// How far each of a tile's edges has gone from the sea to the sky. It's 0 or 100 for an edge at
+// rest, and in between while a push passes.
+pub type Pose = Sides<Percent>
+
+// The four curves round a tile, measured from its top left corner.
+pub fn sides(pose: Pose) -> Sides<Curve> {
+  Sides {
+    left: curve.blend(nose, beak, pose.left),
+    right: one_tile_right(curve.blend(nose, beak, pose.right)),
+    top: curve.blend(fin, wing, pose.top),
+    bottom: one_tile_down(curve.blend(fin, wing, pose.bottom)),
+  }
+}
+
+fn one_tile_right(side: Curve) -> Curve { curve.moved(side, Point { x: tile_width, y: 0.0 }) }
+fn one_tile_down(side: Curve) -> Curve { curve.moved(side, Point { x: 0.0, y: tile_height }) }
+
+// Neighbors are bounded by the very same curve, however far each edge on the floor has moved.
+pub proof fn neighbors_share_a_side(relief: Grid<Percent>, tile: Tile, neighbor: Tile) {
+  require relief.has_tile(tile) and relief.has_tile(neighbor)
+
+  spec own = sides(relief.sides(tile))
+  spec theirs = sides(relief.sides(neighbor))
+  claim if neighbor.row == tile.row and neighbor.column == tile.column + 1 {
+    identical(own.right, one_tile_right(theirs.left))
+  }
+
+  claim if neighbor.column == tile.column and neighbor.row == tile.row + 1 {
+    identical(own.bottom, one_tile_down(theirs.top))
+  }
+}
+
+// The whole outline, clockwise from the top left corner.
+pub fn of(pose: Pose) -> Curve {
+  Sides { left, right, top, bottom } = sides(pose)
+  top + right[1..] + bottom.reversed()[1..] + left.reversed()[1..]
+}
+
+pub fn corner(tile: Tile) -> Point {
+  Point { x: F64(tile.column) * tile_width, y: F64(tile.row) * tile_height }
+}
