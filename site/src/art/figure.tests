@@ -7,7 +7,7 @@ test "a creature at rest wears the color of its kind" {
 test "the eye travels and the color changes as an edge moves" {
   halfway = of(Sides { left: 50, right: 100, top: 0, bottom: 0 }, inks.tide)
   expect halfway.eye == Eye { center: Point { x: 60.0, y: 33.0 }, radius: 6.5 }
-  expect "{halfway.body}" == "#898a7d"
+  expect "{halfway.body}" == "#92988a"
 }
 
 test "any pose is a whole creature" (pose: Pose) {

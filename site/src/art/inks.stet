@@ -1,6 +1,7 @@
 // The colors that the floor is printed in.
 import colors { Color }
 import ../rules/chart { Kind }
+import ../rules/grid { Tile }
 
 pub type Ink = body | dark | light | beak
 
@@ -10,8 +11,8 @@ pub data Coat { body: Color, dark: Color, light: Color }
 pub data Inks { fish: Coat, changeling: Coat, bird: Coat, beak: Color, line: Color }
 
 pub const tide = Inks {
-  fish: coat("#23899e", "#115a73", "#92dcd8"),
-  changeling: coat("#ee8a5c", "#c4533a", "#fdd3a5"),
+  fish: coat("#2f9bae", "#17687f", "#a0e4de"),
+  changeling: coat("#f59565", "#d05f41", "#fdd3a5"),
   bird: coat("#f8efd9", "#a9bbd0", "#fffefa"),
   beak: color("#f4a825"),
   line: color("#10283a"),
@@ -30,6 +31,21 @@ pub fn Inks.color(self, kind: Kind, ink: Ink) -> Color {
     :light => own.light
     :beak => @beak
   }
+}
+
+// Every other tile is a shade darker, so that creatures of one kind stand apart.
+pub fn Inks.on(self, tile: Tile) -> Inks {
+  if (tile.row + tile.column) % 2 == 0 { return self }
+  Inks { ..self, fish: @fish.shaded(), changeling: @changeling.shaded(), bird: @bird.shaded() }
+}
+
+fn Coat.shaded(self) -> Coat {
+  Coat { body: shade(@body), dark: shade(@dark), light: shade(@light) }
+}
+
+fn shade(plain: Color) -> Color {
+  (lightness, a, b) = plain.to_oklab()
+  colors.oklab(lightness - 0.055, a, b)
 }
 
 fn color(hex: Str) -> Color { colors.parse(hex) else panic("a color should be #rrggbb") }

@@ -31,7 +31,7 @@ const belly = Marking {
   brush: :fill(:light),
   driver: :facing,
   sea: curves("-60,56 -20,72 20,78 50,66 70,58 80,56 100,56 100,130 -60,130 -60,56"),
-  sky: curves("30,60 80,76 112,64 124,46 130,38 150,34 170,40 170,140 30,140 30,60"),
+  sky: curves("10,52 70,80 112,64 124,46 130,38 150,34 170,40 170,140 10,140 10,52"),
 }
 
 const fish_tail = Marking {

@@ -1,10 +1,13 @@
 // A creature's outline. There are only four curves, and each is both one creature's bump and its
 // neighbor's dent: a fish's nose is the fork of the next fish's tail.
-import ../rules/grid { Grid, Sides, Tile }
+import ../rules/grid { Axis, Edge, Grid, Sides, Tile }
 import ./curve { Curve, Percent, Point }
 
 pub const tile_width = 120.0
 pub const tile_height = 96.0
+
+// No bump sticks out of its tile by more than this.
+pub const margin = Point { x: 54.0, y: 42.0 }
 
 // These run down a tile's side, from its top corner.
 const nose = curve.of("""
@@ -30,13 +33,20 @@ const wing = curve.of("""
 // rest, and in between while a push passes.
 pub type Pose = Sides<Percent>
 
+pub fn edge_curve(axis: Axis, position: Percent) -> Curve {
+  match axis {
+    :row => curve.blend(nose, beak, position)
+    :column => curve.blend(fin, wing, position)
+  }
+}
+
 // The four curves round a tile, measured from its top left corner.
 pub fn sides(pose: Pose) -> Sides<Curve> {
   Sides {
-    left: curve.blend(nose, beak, pose.left),
-    right: one_tile_right(curve.blend(nose, beak, pose.right)),
-    top: curve.blend(fin, wing, pose.top),
-    bottom: one_tile_down(curve.blend(fin, wing, pose.bottom)),
+    left: edge_curve(:row, pose.left),
+    right: one_tile_right(edge_curve(:row, pose.right)),
+    top: edge_curve(:column, pose.top),
+    bottom: one_tile_down(edge_curve(:column, pose.bottom)),
   }
 }
 
@@ -66,4 +76,12 @@ pub fn of(pose: Pose) -> Curve {
 
 pub fn corner(tile: Tile) -> Point {
   Point { x: F64(tile.column) * tile_width, y: F64(tile.row) * tile_height }
+}
+
+// Where an edge's curve begins on a floor that's `height` tiles high.
+pub fn edge_start(edge: Edge, height: Int) -> Point {
+  match edge.axis {
+    :row => corner(Tile { row: edge.lane, column: edge.at })
+    :column => corner(Tile { row: height - edge.at, column: edge.lane })
+  }
 }

@@ -1,0 +1,26 @@
+.app {
+  max-width: 90rem;
+  margin-inline: auto;
+  padding: 0.75rem clamp(0.6rem, 2.5vw, 2rem) 1rem;
+}
+
+.masthead {
+  display: flex;
+  flex-wrap: wrap;
+  align-items: center;
+  justify-content: space-between;
+  gap: 0.25rem 1rem;
+  margin-bottom: 0.75rem;
+}
+
+h1 { margin: 0; font-size: clamp(1.5rem, 4vw, 2rem); }
+h1 em { color: #ee8a5c; }
+
+/* The sky runs down into the sea. */
+.stage {
+  display: grid;
+  align-content: center;
+  padding: clamp(0.25rem, 1.5vw, 1rem);
+  border-radius: 16px;
+  background: linear-gradient(#f6d9ac, #b9d9d4 28%, #4f9fb0 58%, #12405a);
+}

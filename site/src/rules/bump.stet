@@ -1,0 +1,41 @@
+// Bumps as a player thinks of them: as the nose, beak, fin or wing of one creature.
+import ./floor { Floor }
+import ./grid { Axis, Edge, Tile }
+import ./lane { Bend }
+
+// `push` is the way that a press on that part travels.
+pub table Part | title: Str | push: Str {
+  nose         | "Nose"     | "right"
+  fin          | "Fin"      | "up"
+  beak         | "Beak"     | "left"
+  wing         | "Wing"     | "down"
+}
+
+pub data Bump { part: Part, owner: Tile }
+
+pub table part_for(axis: Axis, bend: Bend) -> Part {
+  :row    | :sea => :nose
+  :row    | :sky => :beak
+  :column | :sea => :fin
+  :column | :sky => :wing
+}
+
+// Returns none for a dent in the rim.
+pub fn at(ground: Floor, edge: Edge) -> Bump? {
+  claim (result is not none) == floor.is_bump(ground, edge)
+  claim if result is some(found) { ground.has_tile(found.owner) }
+
+  if not floor.is_bump(ground, edge) { return none }
+  bend = ground.get(edge)
+  position = if bend == :sea { edge.at } else { edge.at - 1 }
+  owner = match edge.axis {
+    :row => Tile { row: edge.lane, column: position }
+    :column => Tile { row: ground.height() - 1 - position, column: edge.lane }
+  }
+
+  Bump { part: part_for(edge.axis, bend), owner }
+}
+
+pub fn Bump.label(self) -> Text {
+  "{@part.title} in row {@owner.row + 1}, column {@owner.column + 1}"
+}

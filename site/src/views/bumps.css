@@ -1,0 +1,12 @@
+/* The stroke widens each bump enough for a finger. */
+.bump {
+  fill: transparent;
+  stroke: transparent;
+  stroke-width: 22;
+  stroke-linejoin: round;
+  outline: none;
+  cursor: pointer;
+  -webkit-tap-highlight-color: transparent;
+}
+
+.bump[aria-disabled="true"] { cursor: default; }
