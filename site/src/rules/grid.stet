@@ -81,3 +81,15 @@ pub fn Grid.edges(self) -> List<Edge> {
 
   edges
 }
+
+// A grid of the same size, with a value worked out for each edge.
+pub fn Grid.map<T, U>(self, value_at: fn(Edge) -> U) -> Grid<U> {
+  Grid { rows: @map_lanes(:row, value_at), columns: @map_lanes(:column, value_at) }
+}
+
+fn Grid.map_lanes<T, U>(self, axis: Axis, value_at: fn(Edge) -> U) -> List<List<U>> {
+  lanes = @lanes(axis)
+  List.filled_by(lanes.size, lane => {
+    List.filled_by(lanes[lane].size, at => value_at(Edge { axis, lane, at }))
+  })
+}

@@ -1,14 +1,16 @@
 // The floor that the player presses.
-import ../art/figure
 import ../art/inks
 import ../art/outline { margin, tile_height, tile_width }
+import ../art/relief
 import ../rules/chart
+import ../state/motion
 import ../state/play
 import ./bumps { Bumps }
 import ./creature { Creature }
 
 pub view Board() {
   live ground = play.current.floor
+  live shown = relief.eased(motion.shown)
   live width = F64(@ground.width()) * tile_width + 2.0 * margin.x
   live height = F64(@ground.height()) * tile_height + 2.0 * margin.y
 
@@ -27,7 +29,7 @@ pub view Board() {
         role="img"
         aria-label="Row {tile.row + 1}, column {tile.column + 1}: {kind.noun}"
       >
-        <Creature pose={figure.resting_pose(@ground.sides(tile))} palette={inks.tide.on(tile)}/>
+        <Creature pose={@shown.sides(tile)} palette={inks.tide.on(tile)}/>
       </g>
     }
     <Bumps ground={@ground}/>
