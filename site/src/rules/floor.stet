@@ -60,3 +60,10 @@ fn parse_arrows(line: Str, sea: Str, sky: Str) -> List<Bend>? {
 
   bends
 }
+
+// A school of plain fish, with every edge bent to the sea.
+pub fn calm(width: Size, height: Size) -> Floor {
+  rows = List.filled(height, List.filled(width + 1, Bend.sea))
+  columns = List.filled(width, List.filled(height + 1, Bend.sea))
+  Grid.of(rows, columns) else panic("each lane has one more edge than tiles")
+}
