@@ -24,3 +24,11 @@ h1 em { color: #ee8a5c; }
   border-radius: 16px;
   background: linear-gradient(#f6d9ac, #b9d9d4 28%, #4f9fb0 58%, #12405a);
 }
+
+main { display: grid; grid-template-columns: minmax(0, 1fr) 22rem; gap: 1.25rem; }
+.table, aside { display: grid; grid-template-columns: minmax(0, 1fr); gap: 0.6rem; align-content: start; }
+
+@media (max-width: 58rem) {
+  main { grid-template-columns: minmax(0, 1fr); gap: 0.6rem; }
+  aside { grid-template-columns: repeat(auto-fit, minmax(min(19rem, 100%), 1fr)); }
+}

@@ -1,5 +1,5 @@
-// Ways to read back what the page has drawn.
-import test_tabs { BrowserTab, css }
+// Ways to play the page, and to read back what it has drawn.
+import test_tabs { BrowserTab, css, open_tab, wait }
 
 // The first letter of each tile's kind, in reading order.
 pub fn kinds(tab: BrowserTab) -> Text {
@@ -10,4 +10,23 @@ pub fn kinds(tab: BrowserTab) -> Text {
   }
 
   letters
+}
+
+// Presses each bump, and then waits for the pushes to finish.
+pub fn push(tab: BrowserTab, bumps: [Str]) {
+  for bump in bumps { tab.click(bump) }
+  wait(3s)
+}
+
+// The text of the one element that matches.
+pub fn text_of(tab: BrowserTab, selector: Str) -> Text {
+  [text] = tab.texts(css(selector)) else panic("there should be just one")
+  text
+}
+
+// Opens the page with few frames, for a test that isn't about the animation.
+pub fn open_page() -> BrowserTab {
+  tab = open_tab("/")
+  tab.set_frame_rate(4)
+  tab
 }

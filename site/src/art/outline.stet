@@ -1,5 +1,6 @@
 // A creature's outline. There are only four curves, and each is both one creature's bump and its
 // neighbor's dent: a fish's nose is the fork of the next fish's tail.
+import ../rules/chart { Pattern }
 import ../rules/grid { Axis, Edge, Grid, Sides, Tile }
 import ./curve { Curve, Percent, Point }
 
@@ -76,6 +77,13 @@ pub fn of(pose: Pose) -> Curve {
 
 pub fn corner(tile: Tile) -> Point {
   Point { x: F64(tile.column) * tile_width, y: F64(tile.row) * tile_height }
+}
+
+// The middle of a creature's body, which shifts the way that its edges bend.
+pub fn middle(tile: Tile, pattern: Pattern) -> Point {
+  rightward = F64(Int(pattern.left) + Int(pattern.right))
+  upward = F64(Int(pattern.top) + Int(pattern.bottom))
+  Point { x: corner(tile).x + 42.0 + 21.0 * rightward, y: corner(tile).y + 54.0 - 6.0 * upward }
 }
 
 // Where an edge's curve begins on a floor that's `height` tiles high.

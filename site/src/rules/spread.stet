@@ -37,3 +37,15 @@ pub fn parse(letters: Str) -> Spread? {
 
   rows
 }
+
+// Counts the tiles that have the same kind in two spreads of one size.
+pub fn agreement(actual: Spread, target: Spread) -> Int {
+  var count = 0
+  for row, kinds in target {
+    for column, kind in kinds {
+      if actual[row][column] == kind { count += 1 }
+    }
+  }
+
+  count
+}

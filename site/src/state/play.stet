@@ -1,19 +1,57 @@
-// The game that's being played.
-import ../rules/floor
+// The game that's being played, and the picture of its floor.
+import extra/undo
+import ../art/relief
 import ../rules/game { Game }
 import ../rules/grid { Edge }
+import ../rules/journey
 
-const school = floor.parse("""
-    ^   ^   ^   ^
-  <   <   <   <   <
-    v   v   v   v
-  <   <   <   <   <
-    v   v   v   v
-  <   <   <   <   <
-    v   v   v   v
-  """)
-  else panic("that isn't a floor")
+const milliseconds_to_bend = 420.0
 
-pub var current = Game(school, none)
+pub var place = 0
+pub var posed = journey.puzzles[0]
+pub var current = journey.puzzles[0].new_game()
+pub var shown = relief.of(@current.floor)
+pub var history = undo.History<Game>.new()
 
-pub fn press(edge: Edge) { _ = @current.press(edge) }
+live is_moving = @shown != relief.of(@current.floor)
+
+// The celebration waits for the winning push to arrive.
+pub live shows_win = @current.is_won() and not @is_moving
+
+pub fn open(index: Int) {
+  @place = index
+  @posed = journey.puzzles[index]
+  @current = @posed.new_game()
+  @shown = relief.of(@current.floor)
+  @history.clear()
+}
+
+pub fn press(edge: Edge) {
+  @history.change(edit @current, it => { _ = it.press(edge) })
+}
+
+pub fn step_back() { @history.undo(edit @current) }
+pub fn step_forward() { @history.redo(edit @current) }
+
+// This is a step like any other, so a slip of the finger can be undone.
+pub fn start_over() {
+  fresh = @posed.new_game()
+  @history.change(edit @current, it => it = fresh)
+}
+
+task follow_game {
+  run while @is_moving
+
+  if Window.matches_media("(prefers-reduced-motion: reduce)") {
+    @shown = relief.of(@current.floor)
+    return
+  }
+
+  var last_frame = await Window.next_frame()
+  loop {
+    now = await Window.next_frame()
+    stride = ((now - last_frame) * 100.0 / milliseconds_to_bend).round().to_int_clamped(1, 100)
+    last_frame = now
+    @shown = relief.advanced(@shown, @current.floor, stride)
+  }
+}

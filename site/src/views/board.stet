@@ -3,19 +3,22 @@ import ../art/inks
 import ../art/outline { margin, tile_height, tile_width }
 import ../art/relief
 import ../rules/chart
-import ../state/motion
+import ../rules/floor { Floor }
+import ../rules/spread { Spread }
 import ../state/play
 import ./bumps { Bumps }
 import ./creature { Creature }
+import ./token { Token }
 
 pub view Board() {
   live ground = play.current.floor
-  live shown = relief.eased(motion.shown)
+  live shown = relief.eased(play.shown)
   live width = F64(@ground.width()) * tile_width + 2.0 * margin.x
   live height = F64(@ground.height()) * tile_height + 2.0 * margin.y
 
   <svg
     class="board"
+    class.won={play.shows_win}
     viewBox="{-margin.x} {-margin.y} {@width} {@height}"
     role="group"
     aria-label="The floor"
@@ -26,12 +29,28 @@ pub view Board() {
       <g
         class="tile"
         transform="translate({corner.x} {corner.y})"
+        style.--wave={tile.column + @ground.height() - tile.row}
         role="img"
         aria-label="Row {tile.row + 1}, column {tile.column + 1}: {kind.noun}"
       >
         <Creature pose={@shown.sides(tile)} palette={inks.tide.on(tile)}/>
       </g>
     }
+    if play.current.goal is some(goal) { <Wishes ground={@ground} target={goal.target}/> }
     <Bumps ground={@ground}/>
   </svg>
+}
+
+// Puts a token on each creature that isn't yet what the target wants.
+view Wishes(ground: Floor, target: Spread) {
+  <g class="wishes" aria-hidden="true">
+    for i, tile in ground.tiles() key i {
+      wanted = target[tile.row][tile.column]
+      if chart.kind_at(ground, tile) == wanted { continue }
+      middle = outline.middle(tile, ground.sides(tile))
+      <g class="wish" transform="translate({middle.x} {middle.y})">
+        <Token kind={wanted}/>
+      </g>
+    }
+  </g>
 }

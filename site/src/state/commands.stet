@@ -1,0 +1,28 @@
+// What the toolbar's buttons and their shortcuts do.
+import widgets/shortcuts
+import ./play
+
+pub table Command | label: Str | keys: Str {
+  undo            | "Undo"     | "z"
+  redo            | "Redo"     | "y"
+  restart         | "Restart"  | "r"
+}
+
+pub const all = Command.all.map(id => shortcuts.Command { id, label: id.label, keys: id.keys })
+
+pub fn is_available(command: Command) -> Bool {
+  match command {
+    :undo => play.history.can_undo()
+    :redo => play.history.can_redo()
+    :restart => not play.current.presses.is_empty()
+  }
+}
+
+pub fn run(command: Command) {
+  if not is_available(command) { return }
+  match command {
+    :undo => play.step_back()
+    :redo => play.step_forward()
+    :restart => play.start_over()
+  }
+}

@@ -1,0 +1,42 @@
+import test_tabs { css, wait }
+import ../page_helpers { kinds, open_page, push, text_of }
+
+with test_tabs
+
+test "doing what the first puzzle says wins it, once the push has arrived" {
+  tab = open_page()
+  expect text_of(tab, ".advice").starts_with("Press the nose of the top left fish")
+  tab.click("Nose in row 1, column 1")
+  expect not tab.is_visible("Next puzzle")
+  wait(3s)
+  expect text_of(tab, ".verdict") == "Matched in 1 press. It can't be done in fewer."
+  expect tab.count(css(".victory .earned")) == 3
+
+  tab.click("Next puzzle")
+  expect tab.texts(css(".eyebrow, .title, .presses, .par"))
+    == ["Puzzle 2 of 15", "Crosscurrent", "0", "2"]
+  expect kinds(tab) == "f".repeat(12)
+}
+
+test "a roundabout win earns fewer stars, and later presses don't spoil it" {
+  tab = open_page()
+  push(tab, ["Nose in row 1, column 3", "Nose in row 1, column 1", "Fin in row 3, column 1"])
+  expect text_of(tab, ".verdict") == "Matched in 2 presses. It can be done in 1."
+  expect tab.count(css(".victory .earned")) == 2
+  expect kinds(tab) == "bbbb" + "ffff" + "ffff"
+}
+
+test "the target ticks the tiles that match, and the floor has tokens on the rest" {
+  tab = open_page()
+  expect tab.attribute(css(".target .mosaic"), "aria-label")
+    == "bird, bird, bird, bird; fish, fish, fish, fish; fish, fish, fish, fish"
+  expect text_of(tab, ".matched") == "8 of 12 match"
+
+  push(tab, ["Nose in row 1, column 2", "Nose in row 3, column 4"])
+  expect text_of(tab, ".matched") == "10 of 12 match" and tab.count(css(".tick")) == 10
+  expect tab.count(css(".mosaic > g:nth-child(2) .tick")) == 1
+  expect tab.count(css(".mosaic > g:nth-child(12) .tick")) == 0
+  expect tab.count(css(".wish")) == 2
+  expect tab.attribute(css(`.wish[transform="translate(63 48)"] .token`), "data-kind") == "bird"
+  expect tab.attribute(css(`.wish[transform="translate(444 246)"] .token`), "data-kind") == "fish"
+}

@@ -1,0 +1,2 @@
+.token { color: #0c1d2b; font-size: 18px; }
+circle { stroke: currentColor; stroke-width: 1.6; }
