@@ -3,6 +3,7 @@ import widgets/tooltips
 import ./state/commands
 import ./state/play
 import ./views/board { Board }
+import ./views/chart_panel { ChartPanel }
 import ./views/message { Message }
 import ./views/score { Scoreboard }
 import ./views/target { Target }
@@ -27,6 +28,7 @@ view Page() {
       </div>
       <aside>
         if play.current.goal is some(goal) { <Target key={play.place} target={goal.target}/> }
+        <ChartPanel/>
       </aside>
     </main>
     <tooltips.Tooltips/>

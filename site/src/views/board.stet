@@ -5,6 +5,7 @@ import ../art/relief
 import ../rules/chart
 import ../rules/floor { Floor }
 import ../rules/spread { Spread }
+import ../state/attention
 import ../state/play
 import ./bumps { Bumps }
 import ./creature { Creature }
@@ -32,6 +33,8 @@ pub view Board() {
         style.--wave={tile.column + @ground.height() - tile.row}
         role="img"
         aria-label="Row {tile.row + 1}, column {tile.column + 1}: {kind.noun}"
+        on.pointerenter={attention.point_at_tile(tile)}
+        on.pointerleave={if not event.touch { attention.point_at_tile(none) }}
       >
         <Creature pose={@shown.sides(tile)} palette={inks.tide.on(tile)}/>
       </g>

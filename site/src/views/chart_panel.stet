@@ -1,0 +1,77 @@
+// The chart, drawn from the same table that the rules use.
+import ../art/figure
+import ../art/outline { margin, tile_height, tile_width }
+import ../rules/chart { Kind, Pattern }
+import ../rules/lane { Bend }
+import ../state/attention
+import ./creature { Creature }
+import ./token { Token }
+
+pub view ChartPanel() {
+  <section class="panel chart">
+    <header><h2>"Chart"</h2></header>
+    <p class="muted">
+      "Count the edges that bend " <strong>"to the sky"</strong>
+      ", which is up or right. The rest bend to the sea."
+    </p>
+    for kind in Kind.all {
+      <div class="kind kind-{kind.name}">
+        <h3>
+          <svg class="swatch" viewBox="-14 -14 28 28" aria-hidden="true"><Token kind={kind}/></svg>
+          <span class="noun">{kind.noun}</span>
+          <span class="muted rule">"{counts_for(kind).join(" or ")} to the sky"</span>
+        </h3>
+        <div class="specimens">
+          for i, pattern in chart.patterns_of(kind) key i { <Specimen pattern={pattern}/> }
+        </div>
+      </div>
+    }
+  </section>
+}
+
+fn counts_for(kind: Kind) -> List<Text> {
+  [0, 1, 2, 3, 4].filter(count => chart.kind_with(count) == kind).map(count => "{count}")
+}
+
+view Specimen(pattern: Pattern) {
+  <div
+    class="specimen"
+    class.noticed={attention.pattern == pattern}
+    role="img"
+    aria-label={describe(pattern)}
+    data-tip={describe(pattern)}
+  >
+    <svg
+      viewBox="{-margin.x} {-margin.y} {tile_width + 2.0 * margin.x} {tile_height + 2.0 * margin.y}"
+      aria-hidden="true"
+    >
+      <Creature pose={figure.resting_pose(pattern)}/>
+    </svg>
+    <svg class="key" viewBox="-13 -13 26 26" aria-hidden="true">
+      <rect x="-7" y="-7" width="14" height="14"/>
+      <Arrow bend={pattern.left} place="translate(-7 0)"/>
+      <Arrow bend={pattern.right} place="translate(7 0)"/>
+      <Arrow bend={pattern.top} place="translate(0 -7) rotate(-90)"/>
+      <Arrow bend={pattern.bottom} place="translate(0 7) rotate(-90)"/>
+    </svg>
+  </div>
+}
+
+view Arrow(bend: Bend, place: Literal) {
+  <path
+    class="bend-{bend.name}"
+    transform={place}
+    d="M 0 -4.5 L {if bend == :sky { 5.5 } else { -5.5 }} 0 L 0 4.5 Z"
+  />
+}
+
+fn describe(pattern: Pattern) -> Text {
+  sides = [
+    ("Left", pattern.left == :sea),
+    ("right", pattern.right == :sky),
+    ("top", pattern.top == :sky),
+    ("bottom", pattern.bottom == :sea),
+  ]
+
+  sides.map(((side, is_bump)) => "{side} {if is_bump { "bump" } else { "dent" }}").join(", ")
+}

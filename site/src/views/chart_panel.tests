@@ -1,0 +1,26 @@
+import test_tabs { css, role }
+import ../page_helpers { open_page, push }
+
+with test_tabs
+
+test "the chart shows all sixteen patterns under their kinds" {
+  tab = open_page()
+  expect tab.texts(css(".chart .noun")) == ["fish", "changeling", "bird"]
+  expect tab.texts(css(".chart .rule"))
+    == ["0 or 1 to the sky", "2 to the sky", "3 or 4 to the sky"]
+  expect Kind.all.map(kind => tab.count(css(".kind-{kind.name} .specimen"))) == [5, 6, 5]
+  expect Kind.all.map(kind => tab.count(css(".kind-{kind.name} .bend-sky"))) == [4, 12, 16]
+}
+
+test "pointing at a creature picks out its shape in the chart" {
+  tab = open_page()
+  push(tab, ["Fin in row 3, column 2"])
+  tab.hover(role(:img, "Row 2, column 2: changeling"))
+  expect tab.attribute(css(".kind-changeling .noticed"), "aria-label")
+    == "Left bump, right dent, top bump, bottom dent"
+  expect tab.attribute(css(".noticed .body"), "d")
+    == tab.attribute(css(".tile:nth-child(6) .body"), "d")
+
+  tab.hover(css("h1"))
+  expect tab.count(css(".noticed")) == 0
+}
