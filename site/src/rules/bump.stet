@@ -39,3 +39,20 @@ pub fn at(ground: Floor, edge: Edge) -> Bump? {
 pub fn Bump.label(self) -> Text {
   "{@part.title} in row {@owner.row + 1}, column {@owner.column + 1}"
 }
+
+// The edge that an arrow key moves to, which stops at the rim. Going down, it takes turns between
+// the edges along the tiles' tops and those down their sides, as the lines of a floor's picture do.
+pub fn beside(ground: Floor, edge: Edge, right: Int, down: Int) -> Edge {
+  (width, height) = (ground.width(), ground.height())
+  (line, place) = match edge.axis {
+    :row => (2 * edge.lane + 1, edge.at)
+    :column => (2 * (height - edge.at), edge.lane)
+  }
+
+  next_line = (line + down).clamp(0, 2 * height)
+  if next_line % 2 == 1 {
+    Edge { axis: :row, lane: next_line / 2, at: (place + right).clamp(0, width) }
+  } else {
+    Edge { axis: :column, lane: (place + right).clamp(0, width - 1), at: height - next_line / 2 }
+  }
+}

@@ -29,6 +29,35 @@ pub spec fn is_moved(floor: Floor, pressed: Edge, edge: Edge) -> Bool {
     and lane.reaches(floor.lane_of(pressed), pressed.at, edge.at)
 }
 
+// The edges that a press would move.
+pub fn moved_by(floor: Floor, pressed: Edge) -> List<Edge> {
+  require is_bump(floor, pressed)
+  claim every edge: Edge {
+    if floor.has_edge(edge) { result.has(edge) == is_moved(floor, pressed, edge) }
+  }
+
+  (first, last) = lane.reach(floor.lane_of(pressed), pressed.at)
+  var moved = List<Edge>()
+  for at in first..=last {
+    invariant every edge: Edge {
+      moved.has(edge)
+        == (edge.axis == pressed.axis and edge.lane == pressed.lane and first <= edge.at < at)
+    }
+
+    moved.push(Edge { ..pressed, at })
+  }
+
+  moved
+}
+
+// The edge that would stop a press. It's none if the push would run off the floor.
+pub fn stopped_by(floor: Floor, pressed: Edge) -> Edge? {
+  require is_bump(floor, pressed)
+
+  stop = Edge { ..pressed, at: lane.stop(floor.lane_of(pressed), pressed.at) }
+  if floor.has_edge(stop) { stop } else { none }
+}
+
 // Reads a picture in which each edge is an arrow that points the way that it bulges. This one is a
 // row of two tiles:
 //

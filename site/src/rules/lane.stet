@@ -42,6 +42,12 @@ pub fn stop(lane: [Bend], at: Int) -> Int {
   }
 }
 
+// The lowest and highest positions that a push from `at` would move.
+pub fn reach(lane: [Bend], at: Int) -> (Int, Int) {
+  end = stop(lane, at)
+  if end > at { (at, end - 1) } else { (end + 1, at) }
+}
+
 // The brief's rule: a push from `at` moves the edge at `to` if that lies ahead, and no edge on the
 // way is already bent in the push's direction.
 pub spec fn reaches(lane: [Bend], at: Int, to: Int) -> Bool {
@@ -66,7 +72,6 @@ pub fn push(edit lane: List<Bend>, at: Int) {
   claim every i in 0..lane.size { lane[i] == (old lane)[i] or lane[i] == lane[at] }
 
   direction = lane[at].opposite()
-  end = stop(lane, at)
-  (first, last) = if direction == :sky { (at, end - 1) } else { (end + 1, at) }
+  (first, last) = reach(lane, at)
   for i in first..=last { lane[i] = direction }
 }

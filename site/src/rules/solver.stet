@@ -70,7 +70,7 @@ fn Search.settle_rows(
 
   for outcome in @rows[row] {
     if @narrow(columns, row, outcome.bends) is some(remaining) {
-      @settle_rows(row + 1, presses + outcome.presses, remaining, edit best)
+      @settle_rows(row + 1, copy presses + outcome.presses, remaining, edit best)
     }
   }
 }

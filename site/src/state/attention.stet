@@ -1,8 +1,10 @@
 // What the player is pointing at.
-import ../rules/grid { Tile }
+import ../rules/floor
+import ../rules/grid { Edge, Tile }
 import ./play
 
 var tile: Tile? = none
+var edge: Edge? = none
 
 // The pointer may have been left over a tile of the last puzzle, which this floor doesn't have.
 pub live pattern = if @tile is some(tile) and play.current.floor.has_tile(tile) {
@@ -11,4 +13,12 @@ pub live pattern = if @tile is some(tile) and play.current.floor.has_tile(tile) 
   none
 }
 
+// The bump whose push is worth showing ahead of time.
+pub live bump = if @edge is some(edge) and can_forecast(edge) { some(edge) } else { none }
+
+fn can_forecast(pointed: Edge) -> Bool {
+  floor.is_bump(play.current.floor, pointed) and not play.is_moving and not play.current.is_won()
+}
+
+pub fn point_at_edge(pointed: Edge?) { @edge = pointed }
 pub fn point_at_tile(pointed: Tile?) { @tile = pointed }

@@ -13,7 +13,7 @@ pub var current = journey.puzzles[0].new_game()
 pub var shown = relief.of(@current.floor)
 pub var history = undo.History<Game>.new()
 
-live is_moving = @shown != relief.of(@current.floor)
+pub live is_moving = @shown != relief.of(@current.floor)
 
 // The celebration waits for the winning push to arrive.
 pub live shows_win = @current.is_won() and not @is_moving

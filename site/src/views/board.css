@@ -15,3 +15,5 @@
 @keyframes gleam {
   50% { filter: brightness(1.3); }
 }
+
+.wishes { pointer-events: none; }

@@ -9,6 +9,7 @@ import ../state/attention
 import ../state/play
 import ./bumps { Bumps }
 import ./creature { Creature }
+import ./overlays { Forecast }
 import ./token { Token }
 
 pub view Board() {
@@ -40,6 +41,7 @@ pub view Board() {
       </g>
     }
     if play.current.goal is some(goal) { <Wishes ground={@ground} target={goal.target}/> }
+    if attention.bump is some(edge) { <Forecast ground={@ground} pressed={edge}/> }
     <Bumps ground={@ground}/>
   </svg>
 }

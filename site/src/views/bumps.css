@@ -10,3 +10,4 @@
 }
 
 .bump[aria-disabled="true"] { cursor: default; }
+.bump:focus-visible { stroke: rgb(255 255 255 / 0.4); }

@@ -1,29 +1,56 @@
-// The invisible buttons that lie over the floor's bumps.
-import ../art/curve
-import ../art/figure
-import ../art/outline
+// The invisible buttons that lie over the floor's bumps. Tab stops at just one of them, and the
+// arrow keys go to the others.
 import ../rules/bump
 import ../rules/floor { Floor }
 import ../rules/grid { Edge }
+import ../state/attention
 import ../state/play
+import ./overlays { edge_path }
 
 pub view Bumps(ground: Floor) {
+  var tab_stop = Edge { axis: :row, lane: 0, at: 0 }
+
   <g class="bumps">
     for i, edge in ground.edges() key i {
       found = bump.at(ground, edge)
       <path
+        id={id_of(edge)}
         class="bump"
         d={edge_path(ground, edge)}
         role="button"
+        tabindex={if edge == @tab_stop { 0 } else { -1 }}
         aria-label={found?.label() else "Dent in the rim"}
-        aria-disabled={found is none}
-        on.click={play.press(edge)}
+        aria-description={found.map(it => "Pushes {it.part.push}")}
+        aria-disabled={found is none or play.shows_win}
+        on.click={
+          attention.point_at_edge(none)
+          play.press(edge)
+        }
+        on.keydown={hear_key(event, ground, edge)}
+        on.pointermove={if not event.touch { attention.point_at_edge(edge) }}
+        on.pointerleave={attention.point_at_edge(none)}
+        on.focus={
+          @tab_stop = edge
+          attention.point_at_edge(edge)
+        }
+        on.blur={attention.point_at_edge(none)}
       />
     }
   </g>
 }
 
-fn edge_path(ground: Floor, edge: Edge) -> Text {
-  shape = outline.edge_curve(edge.axis, figure.at_rest(ground.get(edge)))
-  curve.path(curve.moved(shape, outline.edge_start(edge, ground.height())))
+fn id_of(edge: Edge) -> HtmlName { "edge-{edge.axis.name}-{edge.lane}-{edge.at}" }
+
+fn hear_key(event: KeyEvent, ground: Floor, edge: Edge) {
+  if event.alt or event.ctrl or event.meta { return }
+  match event.key {
+    "Enter" | " " => if not event.repeat { play.press(edge) }
+    "ArrowLeft" => Window.focus(id_of(bump.beside(ground, edge, -1, 0)))
+    "ArrowRight" => Window.focus(id_of(bump.beside(ground, edge, 1, 0)))
+    "ArrowUp" => Window.focus(id_of(bump.beside(ground, edge, 0, -1)))
+    "ArrowDown" => Window.focus(id_of(bump.beside(ground, edge, 0, 1)))
+    else => return
+  }
+
+  event.prevent_default()
 }
