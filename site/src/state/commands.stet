@@ -1,11 +1,13 @@
 // What the toolbar's buttons and their shortcuts do.
 import widgets/shortcuts
+import ./advice
 import ./play
 
 pub table Command | label: Str | keys: Str {
   undo            | "Undo"     | "z"
   redo            | "Redo"     | "y"
   restart         | "Restart"  | "r"
+  hint            | "Hint"     | "h"
 }
 
 pub const all = Command.all.map(id => shortcuts.Command { id, label: id.label, keys: id.keys })
@@ -15,6 +17,7 @@ pub fn is_available(command: Command) -> Bool {
     :undo => play.history.can_undo()
     :redo => play.history.can_redo()
     :restart => not play.current.presses.is_empty()
+    :hint => advice.solution is some([_, ..])
   }
 }
 
@@ -24,5 +27,6 @@ pub fn run(command: Command) {
     :undo => play.step_back()
     :redo => play.step_forward()
     :restart => play.start_over()
+    :hint => advice.ask_for_hint()
   }
 }

@@ -5,11 +5,12 @@ import ../art/relief
 import ../rules/chart
 import ../rules/floor { Floor }
 import ../rules/spread { Spread }
+import ../state/advice
 import ../state/attention
 import ../state/play
 import ./bumps { Bumps }
 import ./creature { Creature }
-import ./overlays { Forecast }
+import ./overlays { Forecast, Hint }
 import ./token { Token }
 
 pub view Board() {
@@ -41,6 +42,7 @@ pub view Board() {
       </g>
     }
     if play.current.goal is some(goal) { <Wishes ground={@ground} target={goal.target}/> }
+    if advice.hint is some(edge) and not play.is_moving { <Hint ground={@ground} edge={edge}/> }
     if attention.bump is some(edge) { <Forecast ground={@ground} pressed={edge}/> }
     <Bumps ground={@ground}/>
   </svg>

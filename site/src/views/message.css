@@ -10,3 +10,4 @@
 }
 
 .advice { margin: 0; }
+.stuck { color: #ffb3a7; }

@@ -8,4 +8,16 @@ path { fill: none; stroke-linecap: round; stroke-linejoin: round; }
 .glow { stroke: currentColor; stroke-width: 3.5; }
 
 .sign { stroke: #0c1d2b; stroke-width: 2; }
-.sign circle { fill: currentColor; stroke-width: 1.5; }
+.disk { fill: currentColor; stroke-width: 1.5; }
+
+.hint { color: #fff; }
+.ring { fill: none; stroke: currentColor; stroke-width: 2.5; }
+
+@media (prefers-reduced-motion: no-preference) {
+  .ring { animation: ripple 1.5s ease-out infinite; }
+}
+
+@keyframes ripple {
+  from { scale: 0.55; }
+  to { scale: 1.5; opacity: 0; }
+}

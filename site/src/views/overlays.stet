@@ -24,6 +24,13 @@ pub view Forecast(ground: Floor, pressed: Edge) {
   </g>
 }
 
+pub view Hint(ground: Floor, edge: Edge) {
+  <g class="hint" aria-hidden="true">
+    <Glow ground={ground} edge={edge}/>
+    <Sign ground={ground} edge={edge} symbol={arrow} is_ringed={true}/>
+  </g>
+}
+
 const arrow = "M -4.5 0 H 4.5 M 0.5 -4 L 4.5 0 L 0.5 4"
 const bar = "M 0 -5 V 5"
 
@@ -33,7 +40,7 @@ view Glow(ground: Floor, edge: Edge) {
 }
 
 // A small disk at the tip of a bump, turned the way that a press there would go.
-view Sign(ground: Floor, edge: Edge, symbol: Str) {
+view Sign(ground: Floor, edge: Edge, symbol: Str, is_ringed: Bool = false) {
   live start = outline.edge_start(edge, ground.height())
   live tip = tip_of(bump.part_for(edge.axis, ground.get(edge)))
 
@@ -41,7 +48,8 @@ view Sign(ground: Floor, edge: Edge, symbol: Str) {
     class="sign"
     transform="translate({@start.x + @tip.x} {@start.y + @tip.y}) rotate({@tip.degrees})"
   >
-    <circle r="9"/>
+    if is_ringed { <circle class="ring" r="16"/> }
+    <circle class="disk" r="9"/>
     <path d={symbol}/>
   </g>
 }

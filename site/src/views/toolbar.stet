@@ -5,6 +5,7 @@ table icon_of(command: Command) -> icons.Drawing {
   :undo    => icons.undo_2
   :redo    => icons.redo_2
   :restart => icons.rotate_ccw
+  :hint    => icons.lightbulb
 }
 
 pub view Toolbar() {
