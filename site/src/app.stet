@@ -1,16 +1,20 @@
+import icons { Icon }
 import widgets/shortcuts
 import widgets/tooltips
 import ./state/commands
 import ./state/play
 import ./views/board { Board }
+import ./views/census { Census }
 import ./views/chart_panel { ChartPanel }
 import ./views/message { Message }
+import ./views/picker { Picker }
 import ./views/score { Scoreboard }
 import ./views/target { Target }
 import ./views/toolbar { Toolbar }
 
 view Page() {
   var listener = shortcuts.Listener()
+  var is_picking = false
 
   <div
     class="app dark"
@@ -18,19 +22,23 @@ view Page() {
   >
     <header class="masthead">
       <h1>"Fish " <em>"into"</em> " Birds"</h1>
+      <div class="row">
+        <button on.click={@is_picking = true}><Icon name={icons.layout_grid}/>"Puzzles"</button>
+      </div>
     </header>
     <main>
       <div class="table">
         <Scoreboard/>
-        <div class="stage"><Board key={play.place}/></div>
+        <div class="stage"><Board key={play.chosen}/></div>
         <Message/>
         <Toolbar/>
       </div>
       <aside>
-        if play.current.goal is some(goal) { <Target key={play.place} target={goal.target}/> }
+        if play.current.goal is some(goal) { <Target target={goal.target}/> } else { <Census/> }
         <ChartPanel/>
       </aside>
     </main>
+    if @is_picking { <Picker on.close={@is_picking = false}/> }
     <tooltips.Tooltips/>
   </div>
 }

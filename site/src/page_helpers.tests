@@ -30,3 +30,14 @@ pub fn open_page() -> BrowserTab {
   tab.set_frame_rate(4)
   tab
 }
+
+pub fn pick_puzzle(tab: BrowserTab, number: Int) {
+  tab.click("Puzzles")
+  tab.click(css(".puzzle:nth-child({number})"))
+}
+
+pub fn open_puzzle(number: Int) -> BrowserTab {
+  tab = open_page()
+  pick_puzzle(tab, number)
+  tab
+}

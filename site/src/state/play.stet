@@ -1,15 +1,15 @@
 // The game that's being played, and the picture of its floor.
 import extra/undo
 import ../art/relief
+import ../rules/choice { Choice }
 import ../rules/game { Game }
 import ../rules/grid { Edge }
-import ../rules/journey
 
 const milliseconds_to_bend = 420.0
 
-pub var place = 0
-pub var posed = journey.puzzles[0]
-pub var current = journey.puzzles[0].new_game()
+pub var chosen = Choice.journey(0)
+pub var posed = @chosen.puzzle()
+pub var current = @posed.new_game()
 pub var shown = relief.of(@current.floor)
 pub var history = undo.History<Game>.new()
 
@@ -18,13 +18,17 @@ pub live is_moving = @shown != relief.of(@current.floor)
 // The celebration waits for the winning push to arrive.
 pub live shows_win = @current.is_won() and not @is_moving
 
-pub fn open(index: Int) {
-  @place = index
-  @posed = journey.puzzles[index]
+pub fn open(wanted: Choice) {
+  @chosen = wanted
+  @posed = wanted.puzzle()
   @current = @posed.new_game()
   @shown = relief.of(@current.floor)
   @history.clear()
 }
+
+pub fn open_next() { open(@chosen.next(new_seed())) }
+
+pub fn new_seed() -> Int { Random.below(1_000_000_000) }
 
 pub fn press(edge: Edge) {
   @history.change(edit @current, it => { _ = it.press(edge) })

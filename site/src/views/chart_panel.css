@@ -1,7 +1,6 @@
 strong { color: var(--gold); }
 
 h3 { display: flex; align-items: center; gap: 0.4rem; margin: 0 0 0.15rem; font-size: 0.9rem; }
-.swatch { width: 1.6rem; height: 1.6rem; }
 .noun { text-transform: capitalize; }
 .rule { margin-inline-start: auto; font-size: 0.8rem; font-weight: 400; }
 h3 span { font-family: var(--font-sans); }

@@ -5,7 +5,7 @@ import ../rules/chart { Kind, Pattern }
 import ../rules/lane { Bend }
 import ../state/attention
 import ./creature { Creature }
-import ./token { Token }
+import ./token { Swatch }
 
 pub view ChartPanel() {
   <section class="panel chart">
@@ -17,7 +17,7 @@ pub view ChartPanel() {
     for kind in Kind.all {
       <div class="kind kind-{kind.name}">
         <h3>
-          <svg class="swatch" viewBox="-14 -14 28 28" aria-hidden="true"><Token kind={kind}/></svg>
+          <Swatch kind={kind}/>
           <span class="noun">{kind.noun}</span>
           <span class="muted rule">"{counts_for(kind).join(" or ")} to the sky"</span>
         </h3>

@@ -1,22 +1,14 @@
-import test_tabs { BrowserTab, css }
-import ../page_helpers { open_page, push, text_of }
+import test_tabs { css }
+import ../page_helpers { open_page, open_puzzle, push, text_of }
 
 with test_tabs
-
-fn open_breakwater() -> BrowserTab {
-  tab = open_page()
-  push(tab, ["Nose in row 1, column 1"])
-  push(tab, ["Next puzzle", "Nose in row 2, column 1", "Fin in row 3, column 2"])
-  tab.click("Next puzzle")
-  tab
-}
 
 test "the very first press is pointed out unasked" {
   expect open_page().attribute(css(".hint .glow"), "d")?.starts_with("M 0,0 C -2,6 ") == true
 }
 
 test "hints lead to the target, and each lasts for one position" {
-  tab = open_breakwater()
+  tab = open_puzzle(3)
   expect tab.count(css(".hint")) == 0
   tab.click("Hint")
   expect text_of(tab, ".advice")
@@ -32,7 +24,7 @@ test "hints lead to the target, and each lasts for one position" {
 }
 
 test "the page says when the target is out of reach, until that's undone" {
-  tab = open_breakwater()
+  tab = open_puzzle(3)
   push(tab, ["Beak in row 2, column 4"])
   expect text_of(tab, ".advice").starts_with("The target is out of reach")
   expect tab.is_disabled("Hint")

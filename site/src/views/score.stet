@@ -1,13 +1,12 @@
 // How the game is going, and how it went.
 import icons { Icon }
 import ../rules/game { Goal }
-import ../rules/journey
 import ../state/play
 
 pub view Scoreboard() {
   <header class="scoreboard">
     <div>
-      <p class="eyebrow">"Puzzle {play.place + 1} of {journey.puzzles.size}"</p>
+      <p class="eyebrow">{play.chosen.caption()}</p>
       <h2 class="title">{play.posed.title}</h2>
     </div>
     <dl>
@@ -40,10 +39,8 @@ pub view Victory(goal: Goal) {
         "Matched in {@count}. It can be done in {goal.par}."
       }
     </p>
-    if play.place + 1 < journey.puzzles.size {
-      <button class="primary" on.click={play.open(play.place + 1)}>
-        "Next puzzle" <Icon name={icons.arrow_right}/>
-      </button>
-    }
+    <button class="primary" on.click={play.open_next()}>
+      "Next puzzle" <Icon name={icons.arrow_right}/>
+    </button>
   </div>
 }

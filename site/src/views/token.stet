@@ -16,3 +16,8 @@ pub view Token(kind: Kind) {
     <g transform="translate(-9 -9)"><Icon name={icon_of(kind)} width="18" height="18"/></g>
   </g>
 }
+
+// A token to put beside a kind's name.
+pub view Swatch(kind: Kind) {
+  <svg class="swatch" viewBox="-14 -14 28 28" aria-hidden="true"><Token kind={kind}/></svg>
+}

@@ -1,0 +1,50 @@
+// The dialog in which the player chooses what to play.
+import ../rules/choice { Choice, Place }
+import ../rules/journey
+import ../rules/open_sea { Depth }
+import ../state/play
+import ./target { Mosaic }
+import ./titled_dialog { TitledDialog }
+
+pub view Picker(on.close) {
+  fn pick(chosen: Choice) {
+    // Picking the puzzle that's already open doesn't throw its presses away.
+    if chosen != play.chosen or play.current.is_won() { play.open(chosen) }
+    on.close()
+  }
+
+  <TitledDialog title="Puzzles" on.close={on.close()}>
+    <div class="journey">
+      for place in 0..journey.puzzles.size {
+        <Card place={place} on.pick={pick(:journey(place))}/>
+      }
+    </div>
+    <div class="beyond">
+      <section>
+        <h3>"Open sea"</h3>
+        <p class="muted">"Get a new puzzle every time."</p>
+        <div class="row">
+          for depth in Depth.all {
+            <button on.click={pick(:open_sea(depth, play.new_seed()))}>{depth.title}</button>
+          }
+        </div>
+      </section>
+      <section>
+        <h3>"Free play"</h3>
+        <p class="muted">"Make a pattern of your own, with no target."</p>
+        <button on.click={pick(:free_play(play.new_seed()))}>"New school"</button>
+      </section>
+    </div>
+  </TitledDialog>
+}
+
+view Card(place: Place, on.pick) {
+  live posed = journey.puzzles[place]
+
+  goal = @posed.goal else return
+
+  <button class="plain puzzle" aria-current={play.chosen == :journey(place)} on.click={on.pick()}>
+    <span aria-hidden="true"><Mosaic target={goal.target}/></span>
+    <span class="name">"{place + 1}. {@posed.title}"</span>
+  </button>
+}
