@@ -1,4 +1,5 @@
 // What the player has chosen to play. It's all that's needed to set the puzzle up again.
+import json { Json }
 import ./journey
 import ./open_sea { Depth }
 import ./puzzle { Puzzle }
@@ -8,6 +9,7 @@ const journey_length = journey.puzzles.size
 pub type Place = Int where 0 <= it < journey_length
 
 pub type Choice = journey(Place) | open_sea(depth: Depth, seed: Int) | free_play(seed: Int)
+pub Choice is Json
 
 pub fn Choice.puzzle(self) -> Puzzle {
   match self {

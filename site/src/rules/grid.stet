@@ -1,13 +1,16 @@
 // A rectangle of tiles, with one value for each edge. An edge between two tiles is stored once, so
 // they can't disagree about it.
+import json { Json }
 
 // Rows are counted from the top, and columns from the left.
 pub data Tile { row: Int, column: Int }
 
 pub type Axis = row | column
+pub Axis is Json
 
 // The edge at position `at` in the lane of a row or a column. See lane.stet for a lane's order.
 pub data Edge { axis: Axis, lane: Int, at: Int }
+pub Edge is Json
 
 pub data Sides<T> { left: T, right: T, top: T, bottom: T }
 

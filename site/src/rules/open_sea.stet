@@ -1,4 +1,5 @@
 // Makes schools and puzzles from a seed. The same seed always gives the same one.
+import json { Json }
 import random { Rng }
 import ./floor { Floor }
 import ./game { Goal }
@@ -12,6 +13,8 @@ pub table Depth | title: Str     | width: Size | height: Size | least_par: Int {
   reef          | "The Reef"     | 5           | 4            | 7
   deep          | "The Deep"     | 6           | 5            | 10
 }
+
+pub Depth is Json
 
 pub fn puzzle_in(depth: Depth, seed: Int) -> Puzzle {
   var rng = random.new(seed)

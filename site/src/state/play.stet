@@ -4,10 +4,11 @@ import ../art/relief
 import ../rules/choice { Choice }
 import ../rules/game { Game }
 import ../rules/grid { Edge }
+import ./progress
 
 const milliseconds_to_bend = 420.0
 
-pub var chosen = Choice.journey(0)
+pub var chosen = progress.bookmark.chosen
 pub var posed = @chosen.puzzle()
 pub var current = @posed.new_game()
 pub var shown = relief.of(@current.floor)
@@ -24,6 +25,7 @@ pub fn open(wanted: Choice) {
   @current = @posed.new_game()
   @shown = relief.of(@current.floor)
   @history.clear()
+  save()
 }
 
 pub fn open_next() { open(@chosen.next(new_seed())) }
@@ -31,16 +33,39 @@ pub fn open_next() { open(@chosen.next(new_seed())) }
 pub fn new_seed() -> Int { Random.below(1_000_000_000) }
 
 pub fn press(edge: Edge) {
-  @history.change(edit @current, it => { _ = it.press(edge) })
+  if try_press(edge) { save() }
 }
 
-pub fn step_back() { @history.undo(edit @current) }
-pub fn step_forward() { @history.redo(edit @current) }
+fn try_press(edge: Edge) -> Bool {
+  var pressed = @current
+  if not pressed.press(edge) { return false }
+  @history.record(replace(edit @current, pressed))
+  true
+}
+
+pub fn step_back() {
+  if @history.undo(edit @current) { save() }
+}
+
+pub fn step_forward() {
+  if @history.redo(edit @current) { save() }
+}
 
 // This is a step like any other, so a slip of the finger can be undone.
 pub fn start_over() {
-  fresh = @posed.new_game()
-  @history.change(edit @current, it => it = fresh)
+  @history.record(replace(edit @current, @posed.new_game()))
+  save()
+}
+
+fn save() {
+  progress.set_bookmark(progress.Bookmark { chosen: @chosen, presses: @current.presses })
+  if @chosen is :journey(_) and @current.is_won() {
+    progress.record_win(@posed.title, @current.presses.size)
+  }
+}
+
+task resume {
+  for edge in progress.bookmark.presses { _ = try_press(edge) }
 }
 
 task follow_game {

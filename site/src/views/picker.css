@@ -14,6 +14,7 @@
 .puzzle:hover { background: var(--accent); }
 .puzzle[aria-current="true"] { box-shadow: inset 0 0 0 2px var(--gold); }
 .name { font-size: 0.8rem; }
+.record { display: flex; align-items: center; gap: 0.4rem; color: var(--muted-foreground); font-size: 0.75rem; }
 
 .beyond { display: flex; flex-wrap: wrap; gap: 1rem 3rem; }
 h3 { margin: 0; font-size: 1.2rem; font-weight: 500; }
