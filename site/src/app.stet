@@ -2,19 +2,20 @@ import icons { Icon }
 import widgets/shortcuts
 import widgets/tooltips
 import ./state/commands
+import ./state/dialogs
 import ./state/play
 import ./views/board { Board }
 import ./views/census { Census }
 import ./views/chart_panel { ChartPanel }
 import ./views/message { Message }
 import ./views/picker { Picker }
+import ./views/print_dialog { PrintDialog }
 import ./views/score { Scoreboard }
 import ./views/target { Target }
 import ./views/toolbar { Toolbar }
 
 view Page() {
   var listener = shortcuts.Listener()
-  var is_picking = false
 
   <div
     class="app dark"
@@ -23,7 +24,7 @@ view Page() {
     <header class="masthead">
       <h1>"Fish " <em>"into"</em> " Birds"</h1>
       <div class="row">
-        <button on.click={@is_picking = true}><Icon name={icons.layout_grid}/>"Puzzles"</button>
+        <button on.click={dialogs.open(:puzzles)}><Icon name={icons.layout_grid}/>"Puzzles"</button>
       </div>
     </header>
     <main>
@@ -38,7 +39,11 @@ view Page() {
         <ChartPanel/>
       </aside>
     </main>
-    if @is_picking { <Picker on.close={@is_picking = false}/> }
+    match dialogs.shown {
+      some(:puzzles) => <Picker on.close={dialogs.close()}/>
+      some(:print) => <PrintDialog on.close={dialogs.close()}/>
+      none => {}
+    }
     <tooltips.Tooltips/>
   </div>
 }

@@ -93,3 +93,9 @@ pub fn edge_start(edge: Edge, height: Int) -> Point {
     :column => corner(Tile { row: height - edge.at, column: edge.lane })
   }
 }
+
+// An SVG viewBox that holds a floor of this many tiles, with every bump on its rim.
+pub fn view_box(columns: Int, rows: Int) -> Text {
+  far = corner(Tile { row: rows, column: columns })
+  "{-margin.x} {-margin.y} {far.x + 2.0 * margin.x} {far.y + 2.0 * margin.y}"
+}

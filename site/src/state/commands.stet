@@ -1,6 +1,7 @@
 // What the toolbar's buttons and their shortcuts do.
 import widgets/shortcuts
 import ./advice
+import ./dialogs
 import ./play
 
 pub table Command | label: Str | keys: Str {
@@ -8,6 +9,7 @@ pub table Command | label: Str | keys: Str {
   redo            | "Redo"     | "y"
   restart         | "Restart"  | "r"
   hint            | "Hint"     | "h"
+  save            | "Save"     | "s"
 }
 
 pub const all = Command.all.map(id => shortcuts.Command { id, label: id.label, keys: id.keys })
@@ -18,6 +20,7 @@ pub fn is_available(command: Command) -> Bool {
     :redo => play.history.can_redo()
     :restart => not play.current.presses.is_empty()
     :hint => advice.solution is some([_, ..])
+    :save => true
   }
 }
 
@@ -28,5 +31,6 @@ pub fn run(command: Command) {
     :redo => play.step_forward()
     :restart => play.start_over()
     :hint => advice.ask_for_hint()
+    :save => dialogs.open(:print)
   }
 }

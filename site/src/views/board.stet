@@ -1,6 +1,6 @@
 // The floor that the player presses.
 import ../art/inks
-import ../art/outline { margin, tile_height, tile_width }
+import ../art/outline
 import ../art/relief
 import ../rules/chart
 import ../rules/floor { Floor }
@@ -16,13 +16,11 @@ import ./token { Token }
 pub view Board() {
   live ground = play.current.floor
   live shown = relief.eased(play.shown)
-  live width = F64(@ground.width()) * tile_width + 2.0 * margin.x
-  live height = F64(@ground.height()) * tile_height + 2.0 * margin.y
 
   <svg
     class="board"
     class.won={play.shows_win}
-    viewBox="{-margin.x} {-margin.y} {@width} {@height}"
+    viewBox={outline.view_box(@ground.width(), @ground.height())}
     role="group"
     aria-label="The floor"
   >

@@ -1,6 +1,6 @@
 // The chart, drawn from the same table that the rules use.
 import ../art/figure
-import ../art/outline { margin, tile_height, tile_width }
+import ../art/outline
 import ../rules/chart { Kind, Pattern }
 import ../rules/lane { Bend }
 import ../state/attention
@@ -41,10 +41,7 @@ view Specimen(pattern: Pattern) {
     aria-label={describe(pattern)}
     data-tip={describe(pattern)}
   >
-    <svg
-      viewBox="{-margin.x} {-margin.y} {tile_width + 2.0 * margin.x} {tile_height + 2.0 * margin.y}"
-      aria-hidden="true"
-    >
+    <svg viewBox={outline.view_box(1, 1)} aria-hidden="true">
       <Creature pose={figure.resting_pose(pattern)}/>
     </svg>
     <svg class="key" viewBox="-13 -13 26 26" aria-hidden="true">

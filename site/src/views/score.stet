@@ -1,6 +1,7 @@
 // How the game is going, and how it went.
 import icons { Icon }
 import ../rules/game { Goal }
+import ../state/dialogs
 import ../state/play
 
 pub view Scoreboard() {
@@ -39,6 +40,7 @@ pub view Victory(goal: Goal) {
         "Matched in {@count}. It can be done in {goal.par}."
       }
     </p>
+    <button on.click={dialogs.open(:print)}>"Save pattern"</button>
     <button class="primary" on.click={play.open_next()}>
       "Next puzzle" <Icon name={icons.arrow_right}/>
     </button>

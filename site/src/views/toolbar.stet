@@ -6,6 +6,7 @@ table icon_of(command: Command) -> icons.Drawing {
   :redo    => icons.redo_2
   :restart => icons.rotate_ccw
   :hint    => icons.lightbulb
+  :save    => icons.image_down
 }
 
 pub view Toolbar() {

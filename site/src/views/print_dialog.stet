@@ -1,0 +1,65 @@
+// The dialog that saves the floor as a picture.
+import browser
+import icons { Icon }
+import ../art/figure
+import ../art/inks { Inks, Scheme }
+import ../art/outline
+import ../art/print { Caption }
+import ../rules/floor { Floor }
+import ../state/play
+import ./creature { Creature }
+import ./titled_dialog { TitledDialog }
+
+// The choice of colors lasts from one print to the next.
+var scheme = Scheme.tide
+
+pub view PrintDialog(on.close) {
+  <TitledDialog title="Save your pattern" on.close={on.close()}>
+    <Preview ground={play.current.floor} palette={@scheme.inks()} words={caption()}/>
+    <div class="choices">
+      <div class="segmented" role="group" aria-label="Colors">
+        for option in Scheme.all {
+          <button aria-pressed={option == @scheme} on.click={@scheme = option}>
+            {option.title}
+          </button>
+        }
+      </div>
+      <button class="primary" autofocus on.click={download()}>
+        <Icon name={icons.download}/>"Save SVG"
+      </button>
+    </div>
+  </TitledDialog>
+}
+
+view Preview(ground: Floor, palette: Inks, words: Caption) {
+  live wash = palette.backdrop
+
+  <figure class="print" style.color={palette.line}>
+    <svg
+      viewBox={outline.view_box(ground.width(), ground.height())}
+      style.background="linear-gradient({@wash.sky}, {@wash.horizon} 45%, {@wash.sea})"
+      role="img"
+      aria-label="Your pattern"
+    >
+      for i, tile in ground.tiles() key i {
+        corner = outline.corner(tile)
+        <g transform="translate({corner.x} {corner.y})">
+          <Creature pose={figure.resting_pose(ground.sides(tile))} palette={palette.on(tile)}/>
+        </g>
+      }
+    </svg>
+    <figcaption><em>{words.title}</em> <span>{words.detail}</span></figcaption>
+  </figure>
+}
+
+fn caption() -> Caption {
+  presses = play.current.presses.size.with_noun("press", "presses")
+  detail = if play.current.is_won() { "matched in {presses}" } else { "after {presses}" }
+  Caption { title: play.posed.title, detail: "Fish Into Birds, {detail}" }
+}
+
+fn download() {
+  drawing = print.svg(play.current.floor, @scheme.inks(), caption())
+  name = play.posed.title.lower_ascii().replace(" ", "-")
+  Files.download(File([drawing], "{name}.svg", type: "image/svg+xml"))
+}

@@ -1,0 +1,33 @@
+import test_tabs { css }
+import ../page_helpers { open_page, push }
+
+with test_tabs
+
+test "the saved SVG has each creature of the finished floor, in its place and its color" {
+  tab = open_page()
+  push(tab, ["Nose in row 1, column 1"])
+  push(tab, ["Save pattern", "Save SVG"])
+  [file] = tab.downloads() else panic("there should be one download")
+  expect file.name == "first-flight.svg"
+  saved = file.text()
+  expect saved.contains(">First Flight<") and saved.contains("matched in 1 press<")
+
+  creatures = saved.split_text(`<g transform="`).list()[2..]
+  expect creatures.size == 12
+  for index, creature in creatures {
+    tile = ".tile:nth-child({index + 1})"
+    place = tab.attribute(css(tile), "transform") else panic("no place")
+    shape = tab.attribute(css("{tile} .body"), "d") else panic("no shape")
+    color = tab.attribute(css("{tile} .body"), "fill") else panic("no color")
+    expect creature.starts_with(place)
+      and creature.contains("d=\"{shape}\" fill=\"{color.first_bytes(7)}\"")
+  }
+}
+
+test "an unfinished floor can be saved in other colors, and doesn't say that it matched" {
+  tab = open_page()
+  push(tab, ["Nose in row 2, column 1", "Save", "Delft", "Save SVG"])
+  saved = tab.downloads()[0].text()
+  expect saved.contains("after 1 press<")
+  expect saved.contains("#2c56b0") and not saved.contains("#2f9bae")
+}
