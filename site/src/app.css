@@ -15,6 +15,8 @@
 
 h1 { margin: 0; font-size: clamp(1.5rem, 4vw, 2rem); }
 h1 em { color: #ee8a5c; }
+.tagline { flex: 1; margin: 0.4rem 0 0; }
+.menu { display: flex; gap: 0.15rem; }
 
 /* The sky runs down into the sea. */
 .stage {
@@ -29,6 +31,7 @@ main { display: grid; grid-template-columns: minmax(0, 1fr) 22rem; gap: 1.25rem;
 .table, aside { display: grid; grid-template-columns: minmax(0, 1fr); gap: 0.6rem; align-content: start; }
 
 @media (max-width: 58rem) {
+  .tagline { display: none; }
   main { grid-template-columns: minmax(0, 1fr); gap: 0.6rem; }
   aside { grid-template-columns: repeat(auto-fit, minmax(min(19rem, 100%), 1fr)); }
 }

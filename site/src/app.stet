@@ -7,6 +7,7 @@ import ./state/play
 import ./views/board { Board }
 import ./views/census { Census }
 import ./views/chart_panel { ChartPanel }
+import ./views/help { Help }
 import ./views/message { Message }
 import ./views/picker { Picker }
 import ./views/print_dialog { PrintDialog }
@@ -21,12 +22,7 @@ view Page() {
     class="app dark"
     on.keydown={if @listener.press(event, commands.all) is some(command) { commands.run(command) }}
   >
-    <header class="masthead">
-      <h1>"Fish " <em>"into"</em> " Birds"</h1>
-      <div class="row">
-        <button on.click={dialogs.open(:puzzles)}><Icon name={icons.layout_grid}/>"Puzzles"</button>
-      </div>
-    </header>
+    <Masthead/>
     <main>
       <div class="table">
         <Scoreboard/>
@@ -42,8 +38,29 @@ view Page() {
     match dialogs.shown {
       some(:puzzles) => <Picker on.close={dialogs.close()}/>
       some(:print) => <PrintDialog on.close={dialogs.close()}/>
+      some(:help) => <Help on.close={dialogs.close()}/>
       none => {}
     }
     <tooltips.Tooltips/>
   </div>
+}
+
+view Masthead() {
+  <header class="masthead">
+    <h1>"Fish " <em>"into"</em> " Birds"</h1>
+    <p class="muted tagline">
+      "Every bump is a neighbor's dent. Push them until the school takes wing."
+    </p>
+    <div class="menu">
+      <button
+        class="ghost icon"
+        aria-label="How to play"
+        data-tip="How to play"
+        on.click={dialogs.open(:help)}
+      >
+        <Icon name={icons.circle_question_mark}/>
+      </button>
+      <button on.click={dialogs.open(:puzzles)}><Icon name={icons.layout_grid}/>"Puzzles"</button>
+    </div>
+  </header>
 }

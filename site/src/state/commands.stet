@@ -12,7 +12,13 @@ pub table Command | label: Str | keys: Str {
   save            | "Save"     | "s"
 }
 
-pub const all = Command.all.map(id => shortcuts.Command { id, label: id.label, keys: id.keys })
+pub const listed = Command.all.map(id => shortcuts.Command { id, label: id.label, keys: id.keys })
+
+// The keys that people try out of habit work too.
+pub const all = listed + [
+  shortcuts.Command { id: Command.undo, label: "Undo", keys: "mod+z" },
+  shortcuts.Command { id: Command.redo, label: "Redo", keys: "mod+shift+z" },
+]
 
 pub fn is_available(command: Command) -> Bool {
   match command {

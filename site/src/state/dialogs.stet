@@ -1,6 +1,6 @@
 // Which dialog is open.
 
-pub type Dialog = puzzles | print
+pub type Dialog = puzzles | print | help
 
 pub var shown: Dialog? = none
 

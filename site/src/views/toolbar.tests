@@ -20,7 +20,7 @@ test "a restart can be undone, even if it was asked for twice" {
   tab.click("Restart")
   tab.press("r")
   expect kinds(tab) == "f".repeat(12) and text_of(tab, ".presses") == "0"
-  tab.press("z")
+  tab.press("ctrl+z")
   expect kinds(tab) == "ffff" + "cccc" + "cccc" and text_of(tab, ".presses") == "2"
 }
 

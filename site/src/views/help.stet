@@ -1,0 +1,36 @@
+import widgets/shortcuts
+import ../rules/game
+import ../state/commands
+import ./titled_dialog { TitledDialog }
+
+pub view Help(on.close) {
+  <TitledDialog title="How to play" on.close={on.close()}>
+    <div class="columns">
+      <ol class="wide">
+        <li>
+          <strong>"Press a bump. "</strong>
+          "Every nose, fin, beak and wing is a dent in the creature next door. Press it in, and "
+          "the opposite edge bulges out."
+        </li>
+        <li>
+          <strong>"The push travels "</strong>
+          "along its row or column. It stops at the first edge that's already bent its way."
+        </li>
+        <li>
+          <strong>"Four edges make a creature. "</strong>
+          "If most bend left or down, it's a fish. If most bend right or up, it's a bird. A tie "
+          "makes a changeling."
+        </li>
+        <li>
+          <strong>"Match the target. "</strong>
+          "Par is the fewest presses that can do it, and earns three stars. Up to {game.leeway} more "
+          "earn two. A press that you undo isn't counted."
+        </li>
+      </ol>
+      <div>
+        <p class="muted">"On the floor, the arrow keys choose a bump, and Enter presses it."</p>
+        <shortcuts.Sheet commands={commands.listed}/>
+      </div>
+    </div>
+  </TitledDialog>
+}
