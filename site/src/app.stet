@@ -4,6 +4,7 @@ import widgets/tooltips
 import ./state/commands
 import ./state/dialogs
 import ./state/play
+import ./state/sound
 import ./views/board { Board }
 import ./views/census { Census }
 import ./views/chart_panel { ChartPanel }
@@ -52,6 +53,15 @@ view Masthead() {
       "Every bump is a neighbor's dent. Push them until the school takes wing."
     </p>
     <div class="menu">
+      <button
+        class="ghost icon"
+        aria-label="Sound"
+        aria-pressed={sound.is_on}
+        data-tip="Sound"
+        on.click={sound.toggle()}
+      >
+        <Icon name={if sound.is_on { icons.volume_2 } else { icons.volume_x }}/>
+      </button>
       <button
         class="ghost icon"
         aria-label="How to play"

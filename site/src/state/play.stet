@@ -5,6 +5,7 @@ import ../rules/choice { Choice }
 import ../rules/game { Game }
 import ../rules/grid { Edge }
 import ./progress
+import ./sound
 
 const milliseconds_to_bend = 420.0
 
@@ -33,7 +34,10 @@ pub fn open_next() { open(@chosen.next(new_seed())) }
 pub fn new_seed() -> Int { Random.below(1_000_000_000) }
 
 pub fn press(edge: Edge) {
-  if try_press(edge) { save() }
+  before = copy @current.floor
+  if not try_press(edge) { return }
+  save()
+  sound.play_push(before, edge)
 }
 
 fn try_press(edge: Edge) -> Bool {
