@@ -23,7 +23,15 @@
 
 h1, h2 { font-family: var(--font-heading); font-weight: 500; letter-spacing: 0; }
 
-.panel { display: grid; gap: 0.6rem; align-content: start; padding: 0.8rem 1rem; border-radius: 16px; background: var(--card); }
+.panel {
+  display: grid;
+  gap: 0.6rem;
+  align-content: start;
+  padding: 0.8rem 1rem;
+  border-radius: 16px;
+  background: var(--card);
+}
+
 .panel > header { display: flex; align-items: baseline; justify-content: space-between; }
 .panel h2 { margin: 0; font-size: 1.25rem; }
 .panel p { margin: 0; font-size: 0.8rem; }

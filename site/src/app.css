@@ -27,8 +27,23 @@ h1 em { color: #ee8a5c; }
   background: linear-gradient(#f6d9ac, #b9d9d4 28%, #4f9fb0 58%, #12405a);
 }
 
-main { display: grid; grid-template-columns: minmax(0, 1fr) 22rem; gap: 1.25rem; }
-.table, aside { display: grid; grid-template-columns: minmax(0, 1fr); gap: 0.6rem; align-content: start; }
+main {
+  display: grid;
+  grid-template-columns: minmax(0, 1fr) clamp(20rem, 29vw, 25rem);
+  gap: 1.25rem;
+}
+
+.table, aside {
+  display: grid;
+  grid-template-columns: minmax(0, 1fr);
+  gap: 0.6rem;
+  align-content: start;
+}
+
+/* The target shrinks on a short screen, to keep the chart in view. */
+@media (min-width: 58rem) {
+  aside { --mosaic-height: clamp(7rem, 100dvh - 41rem, 12rem); }
+}
 
 @media (max-width: 58rem) {
   .tagline { display: none; }

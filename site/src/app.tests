@@ -1,5 +1,5 @@
-import test_tabs { open_tab }
-import ./page_helpers { kinds }
+import test_tabs { BrowserTab, css, open_tab, wait }
+import ./page_helpers { kinds, open_page, open_puzzle }
 
 with test_tabs
 
@@ -30,4 +30,38 @@ test "shortcuts leave the game alone while the help is open" {
   expect kinds(tab) == "ffff" + "ffcc" + "ffff"
   tab.press("z")
   expect kinds(tab) == "ffff" + "ffff" + "ffff"
+}
+
+// Clicks a point of the floor, on which a tile is 120 by 96.
+fn click_at(tab: BrowserTab, x: F64, y: F64) {
+  tab.point_at(css(".board"), x, y)
+  tab.pointer_down()
+  tab.pointer_up()
+  wait(2s)
+}
+
+test "a click lands on the bump that's drawn there, and one on a body does nothing" {
+  tab = open_page()
+  click_at(tab, 150.0, 146.0)
+  expect kinds(tab) == "ffff" + "ffff" + "ffff"
+  click_at(tab, 215.0, 150.0)
+  expect kinds(tab) == "ffff" + "ffcc" + "ffff"
+  click_at(tab, 62.0, 305.0)
+  expect kinds(tab) == "cfff" + "cfcc" + "cfff"
+}
+
+test "the largest puzzle and the dialogs fit a phone" {
+  tab = open_puzzle(15)
+  tab.resize(360, 740)
+  expect not tab.overflows_horizontally(css("html"))
+  for opener in ["Puzzles", "Save", "How to play"] {
+    tab.click(opener)
+    expect not tab.overflows_horizontally(css("dialog"))
+    tab.click("Close")
+  }
+}
+
+test "random use never breaks the page" {
+  set_time_limit(2m)
+  open_page().run_random_steps(60)
 }

@@ -36,9 +36,9 @@ pub fn at(ground: Floor, edge: Edge) -> Bump? {
   Bump { part: part_for(edge.axis, bend), owner }
 }
 
-pub fn Bump.label(self) -> Text {
-  "{@part.title} in row {@owner.row + 1}, column {@owner.column + 1}"
-}
+pub fn Bump.label(self) -> Text { "{@part.title} in {@place()}" }
+
+pub fn Bump.place(self) -> Text { "row {@owner.row + 1}, column {@owner.column + 1}" }
 
 // The edge that an arrow key moves to, which stops at the rim. Going down, it takes turns between
 // the edges along the tiles' tops and those down their sides, as the lines of a floor's picture do.

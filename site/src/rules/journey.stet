@@ -41,7 +41,7 @@ pub const puzzles: List<Puzzle> = [
   },
   Puzzle {
     title: "Undertow",
-    note: "Beaks and wings are bumps too. They push back toward the sea.",
+    note: "Beaks, wings and fan tails are bumps too. They push left or down, back to the sea.",
     start: drawn("""
         v   v   v   v
       <   <   <   <   <

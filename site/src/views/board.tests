@@ -72,4 +72,6 @@ test "someone who asks for less motion sees the result at once" {
   tab.set_reduced_motion(true)
   tab.click("Nose in row 2, column 1")
   expect drawn_outline(tab, 7).has((528_00, 128_00))
+  tab.click("Undo")
+  expect not drawn_outline(tab, 7).has((528_00, 128_00))
 }

@@ -41,7 +41,7 @@ view Specimen(pattern: Pattern) {
     aria-label={describe(pattern)}
     data-tip={describe(pattern)}
   >
-    <svg viewBox={outline.view_box(1, 1)} aria-hidden="true">
+    <svg class="portrait" viewBox={outline.view_box(1, 1)} aria-hidden="true">
       <Creature pose={figure.resting_pose(pattern)}/>
     </svg>
     <svg class="key" viewBox="-13 -13 26 26" aria-hidden="true">

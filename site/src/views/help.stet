@@ -23,8 +23,8 @@ pub view Help(on.close) {
         </li>
         <li>
           <strong>"Match the target. "</strong>
-          "Par is the fewest presses that can do it, and earns three stars. Up to {game.leeway} more "
-          "earn two. A press that you undo isn't counted."
+          "Par is the fewest presses that can do it, and earns three stars. "
+          "Up to {game.leeway} more earn two stars. A press that you undo isn't counted."
         </li>
       </ol>
       <div>

@@ -24,5 +24,5 @@ fn hint_text() -> Text? {
   if not advice.was_asked { return none }
   found = try bump.at(play.current.floor, try advice.hint)
   left = (try advice.solution).size.with_noun("press", "presses")
-  "Press the {found.label().lower_ascii()}. The target is {left} away."
+  "Push {found.part.push} from {found.place()}, at the green bump. The target is {left} away."
 }

@@ -12,13 +12,14 @@ test "hints lead to the target, and each lasts for one position" {
   expect tab.count(css(".hint")) == 0
   tab.click("Hint")
   expect text_of(tab, ".advice")
-    == "Press the nose in row 2, column 2. The target is 2 presses away."
+    == "Push right from row 2, column 2, at the green bump. The target is 2 presses away."
   expect tab.attribute(css(".hint .glow"), "d") == tab.attribute("Nose in row 2, column 2", "d")
 
   push(tab, ["Nose in row 2, column 2"])
   expect tab.count(css(".hint")) == 0
   tab.press("h")
-  expect text_of(tab, ".advice") == "Press the fin in row 3, column 3. The target is 1 press away."
+  expect text_of(tab, ".advice")
+    == "Push up from row 3, column 3, at the green bump. The target is 1 press away."
   push(tab, ["Fin in row 3, column 3"])
   expect tab.is_visible("Next puzzle") and tab.is_disabled("Hint")
 }

@@ -10,7 +10,7 @@ path { fill: none; stroke-linecap: round; stroke-linejoin: round; }
 .sign { stroke: #0c1d2b; stroke-width: 2; }
 .disk { fill: currentColor; stroke-width: 1.5; }
 
-.hint { color: #fff; }
+.hint { color: #a6ff7a; }
 .ring { fill: none; stroke: currentColor; stroke-width: 2.5; }
 
 @media (prefers-reduced-motion: no-preference) {

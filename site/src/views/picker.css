@@ -1,4 +1,8 @@
-.journey { display: grid; grid-template-columns: repeat(auto-fill, minmax(8.5rem, 1fr)); gap: 0.5rem; }
+.journey {
+  display: grid;
+  grid-template-columns: repeat(auto-fill, minmax(8.5rem, 1fr));
+  gap: 0.5rem;
+}
 
 .puzzle {
   --mosaic-height: 4.75rem;
@@ -14,7 +18,14 @@
 .puzzle:hover { background: var(--accent); }
 .puzzle[aria-current="true"] { box-shadow: inset 0 0 0 2px var(--gold); }
 .name { font-size: 0.8rem; }
-.record { display: flex; align-items: center; gap: 0.4rem; color: var(--muted-foreground); font-size: 0.75rem; }
+
+.record {
+  display: flex;
+  align-items: center;
+  gap: 0.4rem;
+  color: var(--muted-foreground);
+  font-size: 0.75rem;
+}
 
 .beyond { display: flex; flex-wrap: wrap; gap: 1rem 3rem; }
 h3 { margin: 0; font-size: 1.2rem; font-weight: 500; }

@@ -1,4 +1,4 @@
-.print { margin: 0; padding: 3.5% 3.5% 2.5%; background: #fbf6ea; }
+.print { margin: 0 0 1rem; padding: 3.5% 3.5% 2.5%; background: #fbf6ea; }
 .print svg { display: block; width: 100%; max-height: max(10rem, 100dvh - 20rem); padding: 2%; }
 
 figcaption {
