@@ -1,5 +1,5 @@
 import test_tabs { css }
-import ../page_helpers { kinds, open_page, text_of }
+import ../page_helpers { kinds, open_page, push, text_of }
 
 with test_tabs
 
@@ -43,4 +43,19 @@ test "a dent in the rim can't be pressed" {
   tab.press("enter")
   tab.press("enter")
   expect text_of(tab, ".presses") == "1" and kinds(tab) == "ffff" + "cccc" + "ffff"
+}
+
+test "the forecast's arrows point the way that the push would go" {
+  tab = open_page()
+  push(tab, ["Nose in row 3, column 4"])
+  turns = [
+    ("Nose in row 2, column 1", "rotate(0)"),
+    ("Wing in row 1, column 1", "rotate(90)"),
+    ("Beak in row 3, column 4", "rotate(180)"),
+    ("Fin in row 2, column 1", "rotate(-90)"),
+  ]
+  for (label, turn) in turns {
+    tab.hover(label)
+    expect tab.attribute(css(".moves:first-child .sign"), "transform")?.ends_with(turn) == true
+  }
 }

@@ -24,3 +24,18 @@ test "pointing at a creature picks out its shape in the chart" {
   tab.hover(css("h1"))
   expect tab.count(css(".noticed")) == 0
 }
+
+test "the key under a shape has a sky arrow on just the sides that bend that way" {
+  tab = open_page()
+  places = ["translate(-7 0)", "translate(7 0)", "translate(0 -7)", "translate(0 7)"]
+  shapes = [
+    "Left dent, right dent, top dent, bottom bump",
+    "Left bump, right bump, top dent, bottom bump",
+    "Left bump, right dent, top bump, bottom bump",
+    "Left bump, right dent, top dent, bottom dent",
+  ]
+  for side, shape in shapes {
+    arrow = css(".kind-fish [aria-label='{shape}'] .bend-sky")
+    expect tab.attribute(arrow, "transform")?.starts_with(places[side]) == true
+  }
+}

@@ -31,3 +31,10 @@ test "an unfinished floor can be saved in other colors, and doesn't say that it 
   expect saved.contains("after 1 press<")
   expect saved.contains("#2c56b0") and not saved.contains("#2f9bae")
 }
+
+test "the preview shows the floor as it stands" {
+  tab = open_page()
+  push(tab, ["Nose in row 2, column 1", "Save"])
+  expect tab.attribute(css(".print svg > g:nth-child(6) .body"), "d")
+    == tab.attribute(css(".tile:nth-child(6) .body"), "d")
+}
