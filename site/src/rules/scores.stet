@@ -10,6 +10,11 @@ pub fn Scores.record(edit self, title: Str, presses: Int) {
   // Playing again never costs the player a score that they had.
   claim every other, before in old @best { @best.get(other) is some(after) and after <= before }
 
+  // A win on one puzzle neither gives another a score nor changes the one that it has.
+  claim every other: Text {
+    if other != title { @best.get(other) == (old @best).get(other) }
+  }
+
   if @best.get(title) is some(known) and known <= presses { return }
   @best[title] = presses
 }
