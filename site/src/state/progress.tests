@@ -13,6 +13,16 @@ test "a reload resumes the game, and its presses can still be undone" {
   expect kinds(tab) == "f".repeat(12)
 }
 
+test "a reload brings back what's on the screen, whichever command came last" {
+  commands = each("Undo", "Undo Redo", "Restart", "Restart Undo", "Restart Undo Redo")
+  tab = open_puzzle(2)
+  push(tab, ["Nose in row 2, column 1", "Nose in row 3, column 1"])
+  push(tab, commands.words().list())
+  shown = (kinds(tab), text_of(tab, ".presses"))
+  tab.reload()
+  expect (kinds(tab), text_of(tab, ".presses")) == shown
+}
+
 test "a reload brings back the same generated puzzle" {
   tab = open_page()
   push(tab, ["Puzzles", "The Reef"])

@@ -1,0 +1,142 @@
+import json
+import random { Rng }
+import test_tabs { BrowserTab, css }
+import ../page_helpers { kinds, open_page, pick_puzzle, text_of }
+import ./progress { Bookmark }
+
+with test_tabs
+
+// The model plays by the brief on a floor's picture, and calls none of the page's rules. A tile's
+// middle is at an odd line and an odd place, with its four edges next to it.
+type Picture = List<List<u8>>
+
+const first_flight = [
+  " ^ ^ ^ ^ ", "< < < < <", " v v v v ", "< < < < <", " v v v v ", "< < < < <", " v v v v ",
+]
+
+const crosscurrent = [
+  " v v v v ", "< < < < <", " v v v v ", "< < < < <", " v v v v ", "< < < < <", " v v v v ",
+]
+
+data Position { picture: Picture, presses: Int = 0 }
+
+fn Position.kinds(self) -> Text {
+  var letters = ""
+  for y in 1..7 by 2 {
+    for x in 1..9 by 2 {
+      around = [@picture[y][x - 1], @picture[y][x + 1], @picture[y - 1][x], @picture[y + 1][x]]
+      letters.add(["f", "f", "c", "b", "b"][around.count(arrow => arrow is '>' | '^')])
+    }
+  }
+
+  letters
+}
+
+fn is_inside(x: Int, y: Int) -> Bool { 0 <= x < 9 and 0 <= y < 7 }
+
+// Returns none for a dent in the rim.
+fn Position.pressed(self, from_x: Int, from_y: Int) -> Position? {
+  (pushed, right, down): (u8, Int, Int) = match @picture[from_y][from_x] {
+    '<' => ('>', 1, 0)
+    '>' => ('<', -1, 0)
+    'v' => ('^', 0, -1)
+    else => ('v', 0, 1)
+  }
+
+  if not is_inside(from_x + right, from_y + down) { return none }
+  var picture = @picture, x = from_x, y = from_y
+  while is_inside(x, y) and picture[y][x] != pushed {
+    picture[y][x] = pushed
+    x += 2 * right
+    y += 2 * down
+  }
+
+  Position { picture, presses: @presses + 1 }
+}
+
+// A game's positions, from its start to where it stands.
+type Line = List<Position>
+
+data Model { number: Int, target: Text, line: Line, undone: List<Line> = [], done: List<Line> = [] }
+
+fn Model.new(number: Int) -> Model {
+  (lines, target) = [(first_flight, "bbbbffffffff"), (crosscurrent, "fcffcbccfcff")][number - 1]
+  Model { number, target, line: [Position { picture: lines.map(line => concat([line])) }] }
+}
+
+fn Model.now(self) -> Position { @line[@line.size - 1] }
+
+fn Model.step_to(edit self, take line: Line) {
+  @done.push(replace(edit @line, line))
+  @undone.clear()
+}
+
+type EdgeNumber = Int where 0 <= it < 31
+type PuzzleNumber = Int where 1 <= it <= 2
+type Step = press(EdgeNumber) | undo | redo | restart | reload | open(PuzzleNumber)
+
+// Every second place in the picture is an edge.
+fn place_of(edge: EdgeNumber) -> (Int, Int) { ((2 * edge + 1) % 9, (2 * edge + 1) / 9) }
+
+fn Model.apply(edit self, step: Step) {
+  is_won = @now().kinds() == @target
+  match step {
+    :press(edge) => {
+      (x, y) = place_of(edge)
+      if not is_won and @now().pressed(x, y) is some(next) { @step_to(@line + [next]) }
+    }
+    :undo => if @done.pop() is some(line) { @undone.push(replace(edit @line, line)) }
+    :redo => if @undone.pop() is some(line) { @done.push(replace(edit @line, line)) }
+    :restart => if @line.size > 1 { @step_to(@line[..1]) }
+    :reload => {
+      @done = List.filled_by(@line.size - 1, last => @line[..=last].map(it => it))
+      @undone.clear()
+    }
+    :open(number) => if is_won or number != @number { self = Model(number) }
+  }
+}
+
+fn perform(tab: BrowserTab, step: Step) {
+  match step {
+    :press(edge) => {
+      (x, y) = place_of(edge)
+      id = if y % 2 == 1 { "row-{y / 2}-{x / 2}" } else { "column-{x / 2}-{3 - y / 2}" }
+      tab.click(css("#edge-{id}"))
+    }
+    :undo => tab.press("z")
+    :redo => tab.press("y")
+    :restart => tab.press("r")
+    :reload => tab.reload()
+    :open(number) => pick_puzzle(tab, number)
+  }
+}
+
+fn draw_step(edit rng: Rng) -> Step {
+  match rng.below(16) {
+    0..=2 => :undo
+    3..=5 => :redo
+    6 => :restart
+    7 => :reload
+    8 => :open(1 + rng.below(2))
+    else => :press(rng.below(31))
+  }
+}
+
+// A page is slow to open, so this takes a few long walks in place of many short ones.
+test "the page and its bookmark agree with a plain model after every step" {
+  set_time_limit(3m)
+  tab = open_page()
+  var model = Model(1), rng = random.new(each(0..3))
+  for _ in 0..120 {
+    step = draw_step(edit rng)
+    perform(tab, step)
+    model.apply(step)
+    expect kinds(tab) == model.now().kinds()
+    expect text_of(tab, ".presses") == "{model.now().presses}"
+    expect tab.is_disabled("Undo") == model.done.is_empty()
+    expect tab.is_disabled("Redo") == model.undone.is_empty()
+
+    saved = json.decode<Bookmark>(tab.stored(:local, "bookmark") else "\{}")
+    expect saved.chosen == :journey(model.number - 1) and saved.presses.size == model.now().presses
+  }
+}
