@@ -31,6 +31,18 @@ test "a reload brings back the same generated puzzle" {
   expect tab.attribute(css(".target .mosaic"), "aria-label") == target
 }
 
+// rules/choice.tests has the same seed, but doesn't run as the JavaScript that players get.
+test "a generated game that an earlier version saved resumes on the same puzzle" {
+  tab = open_page()
+  chosen = `{"open_sea":["shallows",999999999]}`
+  presses = `[{"axis":"row","lane":0,"at":0},{"axis":"column","lane":1,"at":1}]`
+  tab.store(:local, "bookmark", `{"chosen":` + chosen + `,"presses":` + presses + `}`)
+  tab.reload()
+  expect kinds(tab) == "bbbc" + "fcff" + "ffff"
+  expect tab.attribute(css(".target .mosaic"), "aria-label")
+    == "bird, bird, bird, changeling; bird, bird, bird, changeling; fish, bird, bird, bird"
+}
+
 test "the best score is kept, whichever tab made it and whatever came later" {
   (first, second) = (open_page(), open_page())
   push(first, ["Nose in row 1, column 3", "Nose in row 1, column 1", "Puzzles"])
