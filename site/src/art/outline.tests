@@ -1,19 +1,4 @@
-// The outline as a closed chain of short straight lines.
-fn flattened(outline: Curve) -> List<Point> {
-  var points: List<Point> = [outline[0]]
-  for start in 0..outline.size - 1 by 3 {
-    [a, b, c, d] = outline[start..start + 4] else panic("a segment has four points")
-    for percent in 20..100 by 20 {
-      inner = curve.blend([a, b, c], [b, c, d], percent)
-      tangent = curve.blend(inner[..2], inner[1..], percent)
-      points.extend(curve.blend(tangent[..1], tangent[1..], percent))
-    }
-
-    points.push(d)
-  }
-
-  points
-}
+import ./helpers { flattened }
 
 fn turn(a: Point, b: Point, c: Point) -> F64 {
   (b.x - a.x) * (c.y - a.y) - (b.y - a.y) * (c.x - a.x)
