@@ -41,3 +41,8 @@ pub fn open_puzzle(number: Int) -> BrowserTab {
   pick_puzzle(tab, number)
   tab
 }
+
+// An attribute of the one element that matches.
+pub fn attribute_of(tab: BrowserTab, selector: Str, name: Str) -> Text {
+  tab.attribute(css(selector), name) else panic("an attribute is missing")
+}

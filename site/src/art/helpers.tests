@@ -28,3 +28,15 @@ pub fn flattened(outline: Curve) -> List<Point> {
 
   points
 }
+
+// A ray from a point inside a closed chain of lines crosses an odd number of them.
+pub fn encloses(chain: [Point], point: Point) -> Bool {
+  var is_inside = false
+  for i in 1..chain.size {
+    (a, b) = (chain[i - 1], chain[i])
+    if (a.y > point.y) == (b.y > point.y) { continue }
+    if point.x < a.x + (b.x - a.x) * (point.y - a.y) / (b.y - a.y) { is_inside = not is_inside }
+  }
+
+  is_inside
+}

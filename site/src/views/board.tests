@@ -75,3 +75,7 @@ test "someone who asks for less motion sees the result at once" {
   tab.click("Undo")
   expect not drawn_outline(tab, 7).has((528_00, 128_00))
 }
+
+test "the floor is framed with room for the bumps on its rim" {
+  expect open_tab("/").attribute(css(".board"), "viewBox") == "-54 -42 588 372"
+}

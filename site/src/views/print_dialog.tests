@@ -1,5 +1,5 @@
 import test_tabs { css }
-import ../page_helpers { open_page, push }
+import ../page_helpers { attribute_of, open_page, push }
 
 with test_tabs
 
@@ -37,4 +37,12 @@ test "the preview shows the floor as it stands" {
   push(tab, ["Nose in row 2, column 1", "Save"])
   expect tab.attribute(css(".print svg > g:nth-child(6) .body"), "d")
     == tab.attribute(css(".tile:nth-child(6) .body"), "d")
+}
+
+test "the preview has each creature in its place, in the colors that were picked" {
+  tab = open_page()
+  push(tab, ["Save", "Delft"])
+  expect attribute_of(tab, ".print svg", "viewBox") == attribute_of(tab, ".board", "viewBox")
+  expect attribute_of(tab, ".print svg > g:nth-child(8)", "transform") == "translate(360 96)"
+  expect attribute_of(tab, ".print svg > g:nth-child(8) .body", "fill").starts_with("#2c56b0")
 }
