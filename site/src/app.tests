@@ -50,6 +50,18 @@ test "a click lands on the bump that's drawn there, and one on a body does nothi
   expect kinds(tab) == "cfff" + "cfcc" + "cfff"
 }
 
+test "a click low on a nose presses the nose, and not the fin beside it" {
+  tab = open_puzzle(2)
+  click_at(tab, 108.0, 181.0)
+  expect kinds(tab) == "ffff" + "fccc" + "ffff"
+}
+
+test "a click that just misses a bump still presses it" {
+  tab = open_puzzle(2)
+  click_at(tab, 74.0, 150.0)
+  expect kinds(tab) == "ffff" + "fccc" + "ffff"
+}
+
 test "the largest puzzle and the dialogs fit a phone" {
   tab = open_puzzle(15)
   tab.resize(360, 740)

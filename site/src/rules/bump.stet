@@ -40,6 +40,24 @@ pub fn Bump.label(self) -> Text { "{@part.title} in {@place()}" }
 
 pub fn Bump.place(self) -> Text { "row {@owner.row + 1}, column {@owner.column + 1}" }
 
+// The edges that share a corner with this one: the four across its ends, and the two in line.
+pub fn touching(ground: Floor, edge: Edge) -> List<Edge> {
+  (axis, lane, at) = match edge.axis {
+    :row => (Axis.column, edge.at - 1, ground.height() - 1 - edge.lane)
+    :column => (Axis.row, ground.height() - 1 - edge.at, edge.lane)
+  }
+
+  nearby = [
+    Edge { axis, lane, at },
+    Edge { axis, lane, at: at + 1 },
+    Edge { axis, lane: lane + 1, at },
+    Edge { axis, lane: lane + 1, at: at + 1 },
+    Edge { ..edge, lane: edge.lane - 1 },
+    Edge { ..edge, lane: edge.lane + 1 },
+  ]
+  nearby.filter(other => ground.has_edge(other))
+}
+
 // The edge that an arrow key moves to, which stops at the rim. Going down, it takes turns between
 // the edges along the tiles' tops and those down their sides, as the lines of a floor's picture do.
 pub fn beside(ground: Floor, edge: Edge, right: Int, down: Int) -> Edge {

@@ -1,22 +1,28 @@
 // The invisible buttons that lie over the floor's bumps. Tab stops at just one of them, and the
 // arrow keys go to the others.
+import ../art/outline
 import ../rules/bump
 import ../rules/floor { Floor }
-import ../rules/grid { Edge }
+import ../rules/grid { Edge, Grid }
 import ../state/attention
 import ../state/play
 import ./overlays { edge_path }
 
 pub view Bumps(ground: Floor) {
   var tab_stop = Edge { axis: :row, lane: 0, at: 0 }
+  live shapes = ground.map(edge => edge_path(ground, edge))
 
   <g class="bumps">
     for i, edge in ground.edges() key i {
       found = bump.at(ground, edge)
+      <clipPath id="room-{i}">
+        <path d={room_for(ground, @shapes, edge)} clip-rule="evenodd"/>
+      </clipPath>
       <path
         id={id_of(edge)}
         class="bump"
-        d={edge_path(ground, edge)}
+        d={@shapes.get(edge)}
+        clip-path="url(#room-{i})"
         role="button"
         tabindex={if edge == @tab_stop { 0 } else { -1 }}
         aria-label={found?.label() else "Dent in the rim"}
@@ -37,6 +43,14 @@ pub view Bumps(ground: Floor) {
       />
     }
   </g>
+}
+
+// A button is wider than its bump, to suit a finger, but mustn't cover another bump. So it's kept
+// inside a large square, which has a hole for each edge that it touches.
+fn room_for(ground: Floor, shapes: Grid<Text>, edge: Edge) -> Text {
+  start = outline.edge_start(edge, ground.height())
+  holes = bump.touching(ground, edge).map(other => "{shapes.get(other)} Z")
+  "M {start.x - 100.0},{start.y - 100.0} h 300 v 300 h -300 Z {holes.join(" ")}"
 }
 
 fn id_of(edge: Edge) -> HtmlName { "edge-{edge.axis.name}-{edge.lane}-{edge.at}" }

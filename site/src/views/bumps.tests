@@ -1,5 +1,9 @@
-import test_tabs { css }
-import ../page_helpers { kinds, open_page, push, text_of }
+import test_tabs { BrowserTab, css, wait }
+import ../art/curve { Point }
+import ../art/helpers { encloses, flattened, offset_of, points_of }
+import ../page_helpers { attribute_of, kinds, open_page, push, text_of }
+import ../rules/helpers as rule_helpers { in_column, in_row }
+import ../rules/open_sea
 
 with test_tabs
 
@@ -58,4 +62,81 @@ test "the forecast's arrows point the way that the push would go" {
     tab.hover(label)
     expect tab.attribute(css(".moves:first-child .sign"), "transform")?.ends_with(turn) == true
   }
+}
+
+// Points all over a bump, which is the part of its creature that's drawn past that side of the
+// tile. They keep a pixel or so inside it, since the pointer lands on whole pixels.
+fn points_on(tab: BrowserTab, ground: Floor, found: bump.Bump) -> List<Point> {
+  tile = ".tile:nth-child({found.owner.row * ground.width() + found.owner.column + 1})"
+  body = flattened(points_of(attribute_of(tab, "{tile} .body", "d")))
+  around = curve.of("-1.5,-1.5 1.5,-1.5 1.5,1.5 -1.5,1.5")
+  var points = List<Point>()
+  for x in -51..174 by 7 {
+    for y in -38..138 by 7 {
+      is_past = match found.part {
+        :nose => x < -1
+        :beak => x > 121
+        :wing => y < -1
+        :fin => y > 97
+      }
+
+      point = Point { x: F64(x), y: F64(y) }
+      if is_past and curve.moved(around, point).all(it => encloses(body, it)) { points.push(point) }
+    }
+  }
+
+  curve.moved(points, offset_of(attribute_of(tab, tile, "transform")))
+}
+
+// Describes each of the six edges that share a corner with this one, by the two shapes and how they
+// lie. An edge's middle is measured in half tiles.
+fn meetings_of(ground: Floor, edge: Edge) -> List<Text> {
+  (x, y) = middle_of(edge, ground.height())
+  ground.edges().filter_map(other => {
+    (other_x, other_y) = middle_of(other, ground.height())
+    (right, up) = (other_x - x, other_y - y)
+    in_line = if edge.axis == :row { (0, 2) } else { (2, 0) }
+    if not [(1, 1), in_line].has((right.abs(), up.abs())) { return none }
+    some("{edge.axis.name} {ground.get(edge).name} {ground.get(other).name} {right} {up}")
+  })
+}
+
+fn middle_of(edge: Edge, height: Int) -> (Int, Int) {
+  if edge.axis == :row {
+    (2 * edge.at, 2 * (height - edge.lane) - 1)
+  } else {
+    (2 * edge.lane + 1, 2 * edge.at)
+  }
+}
+
+test "the pointer finds a bump's own button all over it, whichever edges it meets" {
+  set_time_limit(4m)
+  tab = open_page()
+  tab.store(:local, "bookmark", `{"chosen":{"free_play":1}}`)
+  tab.reload()
+  var ground = open_sea.free_play(1).start
+  for edge in [in_row(1, 2), in_row(2, 3), in_column(3, 2), in_column(4, 2)] {
+    tab.click(css("#{id_of(edge)}"))
+    floor.press(edit ground, edge)
+  }
+
+  wait(4s)
+  var tried = Set<Text>(), missed = List<Point>()
+  for edge in ground.edges() {
+    meetings = meetings_of(ground, edge)
+    if meetings.size < 6 or meetings.all(it => tried.has(it)) { continue }
+    for meeting in meetings { tried.add(meeting) }
+
+    found = bump.at(ground, edge) else panic("every inner edge is a bump")
+    points = points_on(tab, ground, found)
+    expect points.size >= 6
+    for point in points {
+      tab.point_at(css(".board"), point.x, point.y)
+      if tab.count(css(".bump:hover[aria-label='{found.label()}']")) != 1 { missed.push(point) }
+    }
+  }
+
+  // Each of the four bumps has six such edges, and each of those bends two ways.
+  expect tried.size == 48
+  expect missed == []
 }
