@@ -1,6 +1,6 @@
 // Bumps as a player thinks of them: as the nose, beak, fin or wing of one creature.
 import ./floor { Floor }
-import ./grid { Axis, Edge, Tile }
+import ./grid { Axis, Edge, Sides, Tile }
 import ./lane { Bend }
 
 // `push` is the way that a press on that part travels.
@@ -24,6 +24,17 @@ pub table part_for(axis: Axis, bend: Bend) -> Part {
 pub fn at(ground: Floor, edge: Edge) -> Bump? {
   claim (result is not none) == floor.is_bump(ground, edge)
   claim if result is some(found) { ground.has_tile(found.owner) }
+
+  // It's named for the creature that it bulges from, and for the side that it's on.
+  claim if result is some(found) {
+    floor.bulges_from(ground, edge, found.owner)
+      and grid.is_side(edge, found.owner, ground.height()) == Sides {
+        left: found.part == :nose,
+        right: found.part == :beak,
+        top: found.part == :wing,
+        bottom: found.part == :fin,
+      }
+  }
 
   if not floor.is_bump(ground, edge) { return none }
   bend = ground.get(edge)

@@ -4,7 +4,43 @@ import ./lane { Bend }
 
 pub type Floor = Grid<Bend>
 
+// Whether an edge is one of this tile's, and bulges out of it.
+pub spec fn bulges_from(floor: Floor, edge: Edge, tile: Tile) -> Bool {
+  side = grid.is_side(edge, tile, floor.height())
+  floor.has_tile(tile) and floor.has_edge(edge) and match floor.get(edge) {
+    :sea => side.left or side.bottom
+    :sky => side.right or side.top
+  }
+}
+
+// Every tile's bump is its neighbor's dent, and every dent is the neighbor's bump.
+pub proof fn a_bump_is_a_dent(floor: Floor, edge: Edge, tile: Tile, neighbor: Tile) {
+  require floor.has_tile(tile) and floor.has_tile(neighbor)
+
+  spec own = grid.is_side(edge, tile, floor.height())
+  spec theirs = grid.is_side(edge, neighbor, floor.height())
+  claim if (own.right and theirs.left) or (own.bottom and theirs.top) {
+    bulges_from(floor, edge, tile) != bulges_from(floor, edge, neighbor)
+  }
+}
+
 pub fn is_bump(floor: Floor, edge: Edge) -> Bool {
+  claim result == any tile: Tile { bulges_from(floor, edge, tile) }
+
+  // This is the only tile that it could bulge from.
+  spec position = if floor.has_edge(edge) and floor.get(edge) == :sky {
+    edge.at - 1
+  } else {
+    edge.at
+  }
+
+  prove if floor.has_edge(edge) and lane.is_bump(floor.lane_of(edge), edge.at) {
+    bulges_from(floor, edge, match edge.axis {
+      :row => Tile { row: edge.lane, column: position }
+      :column => Tile { row: floor.height() - 1 - position, column: edge.lane }
+    })
+  }
+
   floor.has_edge(edge) and lane.is_bump(floor.lane_of(edge), edge.at)
 }
 
@@ -53,6 +89,17 @@ pub fn moved_by(floor: Floor, pressed: Edge) -> List<Edge> {
 // The edge that would stop a press. It's none if the push would run off the floor.
 pub fn stopped_by(floor: Floor, pressed: Edge) -> Edge? {
   require is_bump(floor, pressed)
+
+  // It's the edge just past the last that moves, and is already bent the way that the push goes.
+  spec way = if floor.get(pressed) == :sea { 1 } else { -1 }
+  claim every edge: Edge {
+    (result == edge)
+      == (floor.has_edge(edge)
+        and edge.axis == pressed.axis
+        and edge.lane == pressed.lane
+        and floor.get(edge) != floor.get(pressed)
+        and lane.reaches(floor.lane_of(pressed), pressed.at, edge.at - way))
+  }
 
   stop = Edge { ..pressed, at: lane.stop(floor.lane_of(pressed), pressed.at) }
   if floor.has_edge(stop) { stop } else { none }

@@ -14,6 +14,18 @@ pub Edge is Json
 
 pub data Sides<T> { left: T, right: T, top: T, bottom: T }
 
+// Says which of a tile's sides an edge is, if any, on a grid that's `height` tiles high.
+pub spec fn is_side(edge: Edge, tile: Tile, height: Int) -> Sides<Bool> {
+  in_row = edge.axis == :row and edge.lane == tile.row
+  in_column = edge.axis == :column and edge.lane == tile.column
+  Sides {
+    left: in_row and edge.at == tile.column,
+    right: in_row and edge.at == tile.column + 1,
+    top: in_column and edge.at == height - tile.row,
+    bottom: in_column and edge.at == height - tile.row - 1,
+  }
+}
+
 pub type Grid<T> { rows: List<List<T>>, columns: List<List<T>> }
   claim every row in @rows { row.size == @columns.size + 1 }
   claim every column in @columns { column.size == @rows.size + 1 }
@@ -47,6 +59,13 @@ pub fn Grid.get<T: Copy>(self, edge: Edge) -> T { @lane_of(edge)[edge.at] }
 
 pub fn Grid.sides<T: Copy>(self, tile: Tile) -> Sides<T> {
   require @has_tile(tile)
+  claim every edge: Edge {
+    side = is_side(edge, tile, @height())
+    (if side.left { @has_edge(edge) and identical(result.left, @get(edge)) })
+      and (if side.right { @has_edge(edge) and identical(result.right, @get(edge)) })
+      and (if side.top { @has_edge(edge) and identical(result.top, @get(edge)) })
+      and (if side.bottom { @has_edge(edge) and identical(result.bottom, @get(edge)) })
+  }
 
   (row, column) = (@rows[tile.row], @columns[tile.column])
   tiles_below = @height() - 1 - tile.row
@@ -66,6 +85,9 @@ pub fn Grid.set_lane(edit self, axis: Axis, lane: Int, take values: List<T>) {
 
 // The tiles, in reading order.
 pub fn Grid.tiles(self) -> List<Tile> {
+  claim every tile: Tile { result.has(tile) == @has_tile(tile) }
+  claim result.size == @width() * @height()
+
   var tiles = List<Tile>()
   for row in 0..@height() {
     for column in 0..@width() { tiles.push(Tile { row, column }) }
@@ -75,14 +97,32 @@ pub fn Grid.tiles(self) -> List<Tile> {
 }
 
 pub fn Grid.edges(self) -> List<Edge> {
+  claim every edge: Edge { result.has(edge) == @has_edge(edge) }
+
   var edges = List<Edge>()
-  for axis in Axis.all {
+  for done, axis in Axis.all {
+    invariant @lists_up_to(edges, done, 0, 0)
+
     for lane, values in @lanes(axis) {
-      for at in 0..values.size { edges.push(Edge { axis, lane, at }) }
+      invariant @lists_up_to(edges, done, lane, 0)
+
+      for at in 0..values.size {
+        invariant @lists_up_to(edges, done, lane, at)
+
+        edges.push(Edge { axis, lane, at })
+      }
     }
   }
 
   edges
+}
+
+spec fn Grid.lists_up_to(self, edges: [Edge], axis: Int, lane: Int, at: Int) -> Bool {
+  every edge: Edge {
+    is_earlier = Int(edge.axis) < axis
+      or (Int(edge.axis) == axis and (edge.lane < lane or (edge.lane == lane and edge.at < at)))
+    edges.has(edge) == (@has_edge(edge) and is_earlier)
+  }
 }
 
 // A grid of the same size, with a value worked out for each edge.
