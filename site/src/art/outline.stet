@@ -34,7 +34,25 @@ const wing = curve.of("""
 // rest, and in between while a push passes.
 pub type Pose = Sides<Percent>
 
+// Each of the four curves has this many points after its first.
+const span = 15
+
+spec fn top_left() -> Point { Point { x: 0.0, y: 0.0 } }
+spec fn top_right() -> Point { Point { x: tile_width, y: 0.0 } }
+spec fn bottom_left() -> Point { Point { x: 0.0, y: tile_height } }
+spec fn bottom_right() -> Point { Point { x: tile_width, y: tile_height } }
+
+spec fn runs(side: [Point], from: Point, to: Point) -> Bool {
+  side.size == span + 1 and identical(side[0], from) and identical(side[span], to)
+}
+
 pub fn edge_curve(axis: Axis, position: Percent) -> Curve {
+  // However far it has moved, an edge runs from one corner of its tile to the next.
+  claim result.size == span + 1
+  claim identical(result[0], Point { x: 0.0, y: 0.0 })
+  claim if axis == :row { identical(result[span], Point { x: 0.0, y: tile_height }) }
+  claim if axis == :column { identical(result[span], Point { x: tile_width, y: 0.0 }) }
+
   match axis {
     :row => curve.blend(nose, beak, position)
     :column => curve.blend(fin, wing, position)
@@ -43,6 +61,11 @@ pub fn edge_curve(axis: Axis, position: Percent) -> Curve {
 
 // The four curves round a tile, measured from its top left corner.
 pub fn sides(pose: Pose) -> Sides<Curve> {
+  claim runs(result.left, top_left(), bottom_left())
+    and runs(result.right, top_right(), bottom_right())
+  claim runs(result.top, top_left(), top_right())
+    and runs(result.bottom, bottom_left(), bottom_right())
+
   Sides {
     left: edge_curve(:row, pose.left),
     right: one_tile_right(edge_curve(:row, pose.right)),
@@ -51,8 +74,17 @@ pub fn sides(pose: Pose) -> Sides<Curve> {
   }
 }
 
-fn one_tile_right(side: Curve) -> Curve { curve.moved(side, Point { x: tile_width, y: 0.0 }) }
-fn one_tile_down(side: Curve) -> Curve { curve.moved(side, Point { x: 0.0, y: tile_height }) }
+fn one_tile_right(side: Curve) -> Curve {
+  claim if runs(side, top_left(), bottom_left()) { runs(result, top_right(), bottom_right()) }
+
+  curve.moved(side, Point { x: tile_width, y: 0.0 })
+}
+
+fn one_tile_down(side: Curve) -> Curve {
+  claim if runs(side, top_left(), top_right()) { runs(result, bottom_left(), bottom_right()) }
+
+  curve.moved(side, Point { x: 0.0, y: tile_height })
+}
 
 // Neighbors are bounded by the very same curve, however far each edge on the floor has moved.
 pub proof fn neighbors_share_a_side(relief: Grid<Percent>, tile: Tile, neighbor: Tile) {
@@ -71,8 +103,35 @@ pub proof fn neighbors_share_a_side(relief: Grid<Percent>, tile: Tile, neighbor:
 
 // The whole outline, clockwise from the top left corner.
 pub fn of(pose: Pose) -> Curve {
+  // It's the four sides and nothing else, and each starts where the one before it ends.
+  claim result.size == 4 * span + 1
+  claim every i in 0..=span {
+    identical(result[i], sides(pose).top[i])
+      and identical(result[span + i], sides(pose).right[i])
+      and identical(result[3 * span - i], sides(pose).bottom[i])
+      and identical(result[4 * span - i], sides(pose).left[i])
+  }
+
   Sides { left, right, top, bottom } = sides(pose)
   top + right[1..] + bottom.reversed()[1..] + left.reversed()[1..]
+}
+
+// The outlines that are drawn for two neighbors pass through the same points between them, in
+// opposite directions.
+pub proof fn neighbors_share_an_outline(relief: Grid<Percent>, tile: Tile, neighbor: Tile, i: Int) {
+  require relief.has_tile(tile) and relief.has_tile(neighbor) and 0 <= i <= span
+
+  spec own = of(relief.sides(tile))
+  spec theirs = of(relief.sides(neighbor))
+  claim if neighbor.row == tile.row and neighbor.column == tile.column + 1 {
+    identical(own[span + i], one_tile_right(theirs)[4 * span - i])
+  }
+
+  claim if neighbor.column == tile.column and neighbor.row == tile.row + 1 {
+    identical(own[3 * span - i], one_tile_down(theirs)[i])
+  }
+
+  neighbors_share_a_side(relief, tile, neighbor)
 }
 
 pub fn corner(tile: Tile) -> Point {

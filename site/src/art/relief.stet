@@ -10,7 +10,16 @@ pub type Relief = Grid<Percent>
 // An edge gives way once the one that's pushing it has no more than this far to go.
 const handover = 60
 
-pub fn of(ground: Floor) -> Relief { ground.map(edge => at_rest(ground.get(edge))) }
+pub fn of(ground: Floor) -> Relief {
+  claim result.width() == ground.width() and result.height() == ground.height()
+  claim every edge: Edge {
+    if ground.has_edge(edge) {
+      result.get(edge) == if ground.get(edge) == :sky { 100 } else { 0 }
+    }
+  }
+
+  ground.map(edge => at_rest(ground.get(edge)))
+}
 
 // Moves each edge that's free to move up to `stride` closer to its place on `ground`.
 pub fn advanced(shown: Relief, ground: Floor, stride: Percent) -> Relief {
