@@ -4,11 +4,25 @@ fn turn(a: Point, b: Point, c: Point) -> F64 {
   (b.x - a.x) * (c.y - a.y) - (b.y - a.y) * (c.x - a.x)
 }
 
+fn lines_cross(a: Point, b: Point, c: Point, d: Point) -> Bool {
+  turn(a, b, c) * turn(a, b, d) < 0.0 and turn(c, d, a) * turn(c, d, b) < 0.0
+}
+
+fn chains_cross(one: [Point], other: [Point]) -> Bool {
+  for i in 1..one.size {
+    for j in 1..other.size {
+      if lines_cross(one[i - 1], one[i], other[j - 1], other[j]) { return true }
+    }
+  }
+
+  false
+}
+
 fn crosses_itself(points: [Point]) -> Bool {
   for later in 1..points.size {
     for earlier in 1..later {
       (a, b, c, d) = (points[earlier - 1], points[earlier], points[later - 1], points[later])
-      if turn(a, b, c) * turn(a, b, d) < 0.0 and turn(c, d, a) * turn(c, d, b) < 0.0 { return true }
+      if lines_cross(a, b, c, d) { return true }
     }
   }
 
@@ -18,6 +32,8 @@ fn crosses_itself(points: [Point]) -> Bool {
 test "the check for crossings can see one" {
   expect crosses_itself(curve.of("0,0 9,9 9,0 0,9 0,0"))
   expect not crosses_itself(curve.of("0,0 9,0 9,9 0,9 0,0"))
+  expect chains_cross(curve.of("0,0 1,1 9,9"), curve.of("9,0 8,1 0,9"))
+  expect not chains_cross(curve.of("0,0 9,9"), curve.of("0,0 9,0"))
 }
 
 // If two dents in a tile met, the neighbors that made them would overlap.
@@ -39,6 +55,21 @@ test "no edge ties a loop in itself on its way" {
 
 test "no outline crosses itself at any other moment" (pose: Pose) {
   expect not crosses_itself(flattened(of(pose)))
+}
+
+// A side's shape depends on just its own edge, so these pairs cover all hundred million poses.
+test "no two sides of a tile cross, however far each has moved" {
+  set_time_limit(2m)
+  shapes = List.filled_by(101, share => {
+    Sides { left, right, top, bottom } =
+      sides(Sides { left: share, right: share, top: share, bottom: share })
+    [left, right, top, bottom].map(flattened)
+  })
+
+  (one, other) = each((0, 1), (0, 2), (0, 3), (1, 2), (1, 3), (2, 3))
+  for first in shapes {
+    for second in shapes { expect not chains_cross(first[one], second[other]) }
+  }
 }
 
 test "the sides always meet at the tile's corners" (pose: Pose) {
