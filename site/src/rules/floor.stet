@@ -53,6 +53,8 @@ pub fn press(edit floor: Floor, pressed: Edge) {
     }
   }
 
+  claim floor.lane_of(pressed) == lane.pushed((old floor).lane_of(pressed), pressed.at)
+
   var bends: List<Bend> = floor.lane_of(pressed)
   lane.push(edit bends, pressed.at)
   floor.set_lane(pressed.axis, pressed.lane, bends)

@@ -62,10 +62,22 @@ pub spec fn reaches(lane: [Bend], at: Int, to: Int) -> Bool {
   }
 }
 
+// The lane as a push from `at` leaves it.
+pub spec fn pushed(lane: [Bend], at: Int) -> [Bend] {
+  opaque
+
+  claim result.size == lane.size
+
+  range_list(0, lane.size).map(i => {
+    if (lane.get(i) == Bend.sea) == reaches(lane, at, i) { Bend.sky } else { Bend.sea }
+  })
+}
+
 pub fn push(edit lane: List<Bend>, at: Int) {
   require 0 <= at < lane.size
   claim lane.size == old lane.size
   claim every i in 0..lane.size { (lane[i] != (old lane)[i]) == reaches(old lane, at, i) }
+  claim lane == pushed(old lane, at)
 
   // A press is never wasted, and never bends anything against itself.
   claim lane[at] != (old lane)[at]
