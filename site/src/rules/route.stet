@@ -17,7 +17,7 @@ pub spec fn leads_to(ground: Floor, route: [Edge], target: Spread) -> Bool {
 }
 
 pub fn plays_out(start: Floor, route: [Edge], target: Spread) -> Bool {
-  proved require is_target_for(start, target)
+  require is_target_for(start, target)
   claim result == leads_to(start, route, target)
 
   var ground = start
@@ -40,8 +40,8 @@ pub fn plays_out(start: Floor, route: [Edge], target: Spread) -> Bool {
   spread.matches(ground, target)
 }
 
-pub spec fn is_target_for(ground: Floor, target: Spread) -> Bool {
-  target.size == ground.height() and every row in target { row.size == ground.width() }
+pub fn is_target_for(ground: Floor, target: Spread) -> Bool {
+  target.size == ground.height() and target.all(row => row.size == ground.width())
 }
 
 // Whether the tile at which a row's lane crosses a column's has the target's kind.
