@@ -10,6 +10,7 @@ import ./lane { Bend }
 import ./route { bends_of, in_lane, is_target_for, lane_after, leads_to, played, suits, takes }
 import ./spread { Spread }
 
+part proofs/solver_fewest
 part proofs/solver_reaches
 
 // A way that a lane can end up, and the fewest presses that leave it so.
@@ -23,14 +24,21 @@ pub fn solve(ground: Floor, target: Spread) -> List<Edge>? {
   require is_target_for(ground, target)
   claim if result is some(found) { leads_to(ground, found, target) }
 
+  // Par can't be beaten, and nobody who could still win is told that the target is out of reach.
+  claim every rival: List<Edge> {
+    if leads_to(ground, rival, target) { result is some(found) and found.size <= rival.size }
+  }
+
   search = Search { ground: proof_only(ground), target, rows: outcomes_along(ground, :row) }
   var best: List<Edge>? = none
-  search.settle_rows(0, [], outcomes_along(ground, :column), edit best)
+  columns = outcomes_along(ground, :column)
+  proof starts_level(ground, target, columns)
+  search.settle_rows(0, [], columns, edit best)
   best
 }
 
 fn outcomes_along(ground: Floor, axis: Axis) -> List<Outcomes> {
-  claim are_true(result, ground, axis)
+  claim are_true(result, ground, axis) and are_complete(result, ground, axis)
 
   lanes = ground.lanes(axis)
   List.filled_by(lanes.size, index => outcomes_of(lanes[index], axis, index))
@@ -39,16 +47,32 @@ fn outcomes_along(ground: Floor, axis: Axis) -> List<Outcomes> {
 // This is a breadth-first search, in which the list of outcomes is also the queue.
 fn outcomes_of(start: List<Bend>, axis: Axis, index: Int) -> Outcomes {
   claim every outcome in result { is_true(outcome, start, axis, index) }
+  claim is_searched(result, start, result.size)
 
   var found: Outcomes = [Frozen.of(Outcome { bends: start, presses: [] })]
   var seen = Set.of([start]), next = 0
   while next < found.size {
     invariant every outcome in found { is_true(outcome, start, axis, index) }
+    invariant is_searched(found, start, next)
+    invariant every known in seen {
+      any outcome in found { outcome.bends == known }
+    }
+
+    invariant if next < found.size {
+      every outcome in found { outcome.presses.size <= found[next].presses.size + 1 }
+    }
 
     from = found[next]
     next += 1
     for at in 0..start.size {
       invariant every outcome in found { is_true(outcome, start, axis, index) }
+      invariant is_searched(found, start, next - 1) and is_explored(found, from, at)
+      invariant next <= found.size and found[next - 1] == from
+      invariant every known in seen {
+        any outcome in found { outcome.bends == known }
+      }
+
+      invariant every outcome in found { outcome.presses.size <= from.presses.size + 1 }
 
       if not lane.is_bump(from.bends, at) { continue }
       var bends = from.bends
@@ -57,7 +81,12 @@ fn outcomes_of(start: List<Bend>, axis: Axis, index: Int) -> Outcomes {
       seen.add(bends)
       presses = from.presses + [Edge { axis, lane: index, at }]
       proof route.one_more_in_lane(start, from.presses, Edge { axis, lane: index, at })
+      spec before = found
       found.push(Frozen.of(Outcome { bends, presses }))
+      proof adding_keeps_offers(before, found, from, at)
+      prove every i in 0..next - 1 { is_explored(found, found[i], start.size) } by {
+        adding_keeps_offers(before, found, before[i], start.size)
+      }
     }
   }
 
@@ -66,6 +95,7 @@ fn outcomes_of(start: List<Bend>, axis: Axis, index: Int) -> Outcomes {
 
 type Search { ground: ProofOnly<Floor>, target: Spread, rows: List<Outcomes> }
   claim is_target_for(@ground, @target) and are_true(@rows, @ground, :row)
+  claim are_complete(@rows, @ground, :row)
 
 // `presses` has settled the rows above `row`, and `columns` has the outcomes that suit those rows.
 fn Search.settle_rows(
@@ -77,9 +107,16 @@ fn Search.settle_rows(
 ) {
   proved require is_settled(@ground, @target, row, presses, columns)
   proved require if best is some(found) { leads_to(@ground, found, @target) }
+  proved require every outcomes in columns { is_cheapest_first(outcomes) }
   claim if best is some(found) { leads_to(@ground, found, @target) }
+  claim if old best is some(known) { is_within(best, known.size) }
+  claim every rival: List<Edge> {
+    if keeps_up(@ground, @target, rival, row, presses.size, columns) { is_within(best, rival.size) }
+  }
 
+  proof estimate_is_never_high(@ground, @target, row, presses.size, columns)
   least = presses.size + columns.sum(outcomes => outcomes[0].presses.size)
+  prove least == presses.size + least_cost(columns)
   if best is some(known) and known.size <= least { return }
   if row == @rows.size {
     best = presses + columns.flat_map(outcomes => outcomes[0].presses)
@@ -87,11 +124,45 @@ fn Search.settle_rows(
     return
   }
 
-  for outcome in @rows[row] {
-    if @narrow(columns, row, outcome.bends) is some(remaining) {
+  for tried, outcome in @rows[row] {
+    invariant if best is some(found) { leads_to(@ground, found, @target) }
+    invariant if old best is some(known) { is_within(best, known.size) }
+    invariant every rival: List<Edge> {
+      every i in 0..tried {
+        if keeps_up(@ground, @target, rival, row, presses.size, columns)
+            and copies(@rows[row][i], @ground, rival, row) {
+          is_within(best, rival.size)
+        }
+      }
+    }
+
+    narrowed = @narrow(columns, row, outcome.bends)
+    prove every rival: List<Edge> {
+      if keeps_up(@ground, @target, rival, row, presses.size, columns)
+          and copies(outcome, @ground, rival, row) {
+        narrowed is some(kept)
+          and keeps_up(@ground, @target, rival, row + 1, presses.size + outcome.presses.size, kept)
+      }
+    } by {
+      copying_keeps_up(@ground, @target, rival, row, presses.size, columns, outcome, narrowed)
+    }
+
+    if narrowed is some(remaining) {
+      prove every column in 0..columns.size { is_cheapest_first(remaining[column]) } by {
+        narrowing_keeps_order(columns[column], @target, row, column, outcome.bends)
+      }
+
       proof settles_one_more(@ground, @target, row, presses, columns, outcome, remaining)
       @settle_rows(row + 1, copy presses + outcome.presses, remaining, edit best)
     }
+  }
+
+  prove every rival: List<Edge> {
+    if keeps_up(@ground, @target, rival, row, presses.size, columns) {
+      can_copy(@rows[row], @ground, rival, :row, row)
+    }
+  } by {
+    misses_nothing(@rows[row], bends_of(@ground, :row, row), in_lane(rival, :row, row))
   }
 }
 
@@ -100,6 +171,12 @@ fn Search.narrow(self, columns: [Outcomes], row: Int, across: [Bend]) -> List<Ou
   proved require 0 <= row < @rows.size and are_true(columns, @ground, :column)
   claim if result is some(kept) {
     kept.size == columns.size and is_narrowed(kept, columns, @target, row, across)
+  }
+
+  claim if result is none {
+    any column in 0..columns.size {
+      suiting(columns[column], @target, row, column, across).is_empty()
+    }
   }
 
   tiles_below = @rows.size - 1 - row
