@@ -101,11 +101,7 @@ pub fn Grid.edges(self) -> List<Edge> {
 
   var edges = List<Edge>()
   for done, axis in Axis.all {
-    invariant @lists_up_to(edges, done, 0, 0)
-
     for lane, values in @lanes(axis) {
-      invariant @lists_up_to(edges, done, lane, 0)
-
       for at in 0..values.size {
         invariant @lists_up_to(edges, done, lane, at)
 

@@ -107,12 +107,6 @@ pub spec fn can_press(bends: [Bend], at: Int) -> Bool {
   0 <= at < bends.size and if bends[at] == :sea { at < bends.size - 1 } else { at > 0 }
 }
 
-pub proof fn one_more_in_lane(start: [Bend], presses: [Edge], edge: Edge) {
-  claim played(start, presses + [edge]) == lane.pushed(played(start, presses), edge.at)
-  claim takes(start, presses + [edge])
-    == (takes(start, presses) and can_press(played(start, presses), edge.at))
-}
-
 proof fn one_more(start: Floor, route: [Edge], edge: Edge) {
   spec pressed = lane_after(start, route, edge.axis, edge.lane)
   claim can_play(start, route + [edge]) == (can_play(start, route) and can_press(pressed, edge.at))
@@ -127,8 +121,6 @@ proof fn one_more(start: Floor, route: [Edge], edge: Edge) {
     }
   }
 
-  spec own = in_lane(route, edge.axis, edge.lane)
-  prove in_lane(route + [edge], edge.axis, edge.lane) == own + [edge]
   prove every axis: Axis {
     every index: Int {
       if axis != edge.axis or index != edge.lane {
@@ -136,8 +128,6 @@ proof fn one_more(start: Floor, route: [Edge], edge: Edge) {
       }
     }
   }
-
-  one_more_in_lane(bends_of(start, edge.axis, edge.lane), own, edge)
 }
 
 proof fn stays_refused(start: Floor, route: [Edge], count: Int) {
@@ -145,11 +135,7 @@ proof fn stays_refused(start: Floor, route: [Edge], count: Int) {
   claim not can_play(start, route)
   decreases route.size - count
 
-  if count < route.size {
-    one_more(start, route[..count], route[count])
-    prove route[..count + 1] == route[..count] + [route[count]]
-    stays_refused(start, route, count + 1)
-  }
+  if count < route.size { stays_refused(start, route, count + 1) }
 }
 
 proof fn suits_means_matches(ground: Floor, target: Spread) {

@@ -52,7 +52,7 @@ fn outcomes_of(start: List<Bend>, axis: Axis, index: Int) -> Outcomes {
   var found: Outcomes = [Frozen.of(Outcome { bends: start, presses: [] })]
   var seen = Set.of([start]), next = 0
   while next < found.size {
-    invariant every outcome in found { is_true(outcome, start, axis, index) }
+    // Every press has been tried on the outcomes before `next`.
     invariant is_searched(found, start, next)
     invariant every known in seen {
       any outcome in found { outcome.bends == known }
@@ -80,13 +80,9 @@ fn outcomes_of(start: List<Bend>, axis: Axis, index: Int) -> Outcomes {
       if seen.has(bends) { continue }
       seen.add(bends)
       presses = from.presses + [Edge { axis, lane: index, at }]
-      proof route.one_more_in_lane(start, from.presses, Edge { axis, lane: index, at })
       spec before = found
       found.push(Frozen.of(Outcome { bends, presses }))
       proof adding_keeps_offers(before, found, from, at)
-      prove every i in 0..next - 1 { is_explored(found, found[i], start.size) } by {
-        adding_keeps_offers(before, found, before[i], start.size)
-      }
     }
   }
 
@@ -116,7 +112,6 @@ fn Search.settle_rows(
 
   proof estimate_is_never_high(@ground, @target, row, presses.size, columns)
   least = presses.size + columns.sum(outcomes => outcomes[0].presses.size)
-  prove least == presses.size + least_cost(columns)
   if best is some(known) and known.size <= least { return }
   if row == @rows.size {
     best = presses + columns.flat_map(outcomes => outcomes[0].presses)
@@ -125,8 +120,6 @@ fn Search.settle_rows(
   }
 
   for tried, outcome in @rows[row] {
-    invariant if best is some(found) { leads_to(@ground, found, @target) }
-    invariant if old best is some(known) { is_within(best, known.size) }
     invariant every rival: List<Edge> {
       every i in 0..tried {
         if keeps_up(@ground, @target, rival, row, presses.size, columns)

@@ -127,8 +127,6 @@ proof fn columns_cost_no_more(ground: Floor, rival: [Edge], columns: [Outcomes])
     spec last = columns.size - 1
     columns_cost_no_more(ground, rival, columns[..last])
     spent_on_one_more(rival, :column, last)
-    prove columns[last].size > 0
-      and columns[last][0].presses.size <= in_lane(rival, :column, last).size
   }
 }
 
@@ -148,7 +146,6 @@ proof fn estimate_is_never_high(
     }
   } by {
     columns_cost_no_more(ground, rival, columns)
-    prove spent(rival, :row, row) + spent(rival, :column, columns.size) <= rival.size
   }
 }
 

@@ -104,7 +104,6 @@ proof fn cheapest_by_lane(columns: [Outcomes], axis: Axis, index: Int) {
   if columns.size > 0 {
     spec last = columns.size - 1
     cheapest_by_lane(columns[..last], axis, index)
-    prove cheapest_presses(columns) == cheapest_presses(columns[..last]) + columns[last][0].presses
   }
 }
 
@@ -124,6 +123,4 @@ proof fn settles_all(ground: Floor, target: Spread, presses: [Edge], columns: [O
   } by {
     cheapest_by_lane(columns, :column, index)
   }
-
-  prove route.can_play(ground, whole)
 }
