@@ -22,6 +22,7 @@ pub fn Game.press(edit self, pressed: Edge) -> Bool {
   claim result == (floor.is_bump(old @floor, pressed) and not old @is_won())
   claim if result { @presses == old @presses + [pressed] } else { identical(self, old self) }
   claim @goal == old @goal
+  claim @floor.width() == (old @floor).width() and @floor.height() == (old @floor).height()
   claim every edge: Edge {
     if result and (old @floor).has_edge(edge) {
       (@floor.get(edge) != (old @floor).get(edge)) == floor.is_moved(old @floor, pressed, edge)

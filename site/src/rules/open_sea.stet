@@ -3,8 +3,10 @@ import json { Json }
 import random { Rng }
 import ./floor { Floor }
 import ./game { Goal }
+import ./grid { Edge }
 import ./lane { Bend }
 import ./puzzle { Puzzle }
+import ./route { leads_to }
 import ./solver
 import ./spread
 
@@ -17,6 +19,16 @@ pub table Depth | title: Str     | width: Size | height: Size | least_par: Int {
 pub Depth is Json
 
 pub fn puzzle_in(depth: Depth, seed: Int) -> Puzzle {
+  // Whatever the seed, the puzzle is hard enough, can be won in par, and can't be won in fewer.
+  claim result.goal is some(goal) and goal.par >= depth.least_par
+  claim result.goal is some(goal) and any best: List<Edge> {
+    leads_to(result.start, best, goal.target) and best.size == goal.par
+  }
+
+  claim result.goal is some(goal) and every rival: List<Edge> {
+    if leads_to(result.start, rival, goal.target) { rival.size >= goal.par }
+  }
+
   var rng = random.new(seed)
   loop {
     start = school(depth.width, depth.height, edit rng)
