@@ -129,3 +129,7 @@ test "every tag is closed, whatever the caption says" {
 
   expect open.is_empty()
 }
+
+test "each color scheme gives a different print" {
+  expect Set.of(Scheme.all.map(scheme => svg(rough(4, 3), scheme.inks(), words))).size == 4
+}

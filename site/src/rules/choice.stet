@@ -39,3 +39,4 @@ pub fn Choice.caption(self) -> Text {
 
 expect Choice.journey(13).next(5) == :journey(14)
 expect Choice.journey(14).next(5) == :open_sea(:reef, 5)
+expect Choice.open_sea(:deep, 4).next(5) == :open_sea(:deep, 5)

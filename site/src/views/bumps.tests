@@ -32,6 +32,12 @@ test "the floor can be played with the keyboard" {
   expect tab.is_focused("Beak in row 3, column 1")
 }
 
+test "the space bar presses a bump, as it does any button" {
+  tab = open_page()
+  tab.press_in("Nose in row 2, column 2", "space")
+  expect kinds(tab) == "ffff" + "fccc" + "ffff"
+}
+
 test "holding Enter down presses once" {
   tab = open_page()
   tab.focus("Nose in row 2, column 2")
@@ -61,6 +67,21 @@ test "the forecast's arrows point the way that the push would go" {
   for (label, turn) in turns {
     tab.hover(label)
     expect tab.attribute(css(".moves:first-child .sign"), "transform")?.ends_with(turn) == true
+  }
+}
+
+test "the forecast's arrow sits at the tip of the bump" {
+  tab = open_page()
+  push(tab, ["Nose in row 3, column 4"])
+  tips = [
+    ("Nose in row 2, column 1", "translate(-38 151)"),
+    ("Wing in row 1, column 2", "translate(172 -31)"),
+    ("Beak in row 3, column 4", "translate(522 224)"),
+    ("Fin in row 2, column 1", "translate(72 219)"),
+  ]
+  for (label, tip) in tips {
+    tab.hover(label)
+    expect tab.count(css(".moves .sign[transform^='{tip}']")) == 1
   }
 }
 

@@ -39,3 +39,12 @@ test "the key under a shape has a sky arrow on just the sides that bend that way
     expect tab.attribute(arrow, "transform")?.starts_with(places[side]) == true
   }
 }
+
+test "in the keys, a sky arrow points right or up, and a sea arrow left or down" {
+  tab = open_page()
+  for (bend, tip) in [("sky", "L 5.5 0"), ("sea", "L -5.5 0")] {
+    arrows = ".bend-{bend}[d*='{tip}']"
+    expect tab.count(css("{arrows}[transform$='7 0)']")) == 16
+    expect tab.count(css("{arrows}[transform$='7) rotate(-90)']")) == 16
+  }
+}

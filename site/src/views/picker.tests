@@ -51,3 +51,19 @@ test "free play counts the creatures, and has no target" {
   expect counted == "fcb".bytes.map(kind => Int(letters.bytes.count(letter => letter == kind)))
   expect counted[0] < 35
 }
+
+test "a puzzle's card has its title, its target and its par" {
+  tab = open_page()
+  tab.click("Puzzles")
+  card = ".puzzle:first-child"
+  expect tab.texts(css("{card} .name, {card} .record")) == ["1. First Flight", "par 1"]
+  expect tab.attribute(css("{card} .mosaic"), "aria-label")
+    == "bird, bird, bird, bird; fish, fish, fish, fish; fish, fish, fish, fish"
+}
+
+test "picking a puzzle that has just been won starts it again" {
+  tab = open_page()
+  push(tab, ["Nose in row 1, column 1"])
+  pick_puzzle(tab, 1)
+  expect text_of(tab, ".presses") == "0"
+}

@@ -42,6 +42,7 @@ test "the preview shows the floor as it stands" {
 test "the preview has each creature in its place, in the colors that were picked" {
   tab = open_page()
   push(tab, ["Save", "Delft"])
+  expect tab.texts(css("figcaption > *")) == ["First Flight", "Fish Into Birds, after 0 presses"]
   expect attribute_of(tab, ".print svg", "viewBox") == attribute_of(tab, ".board", "viewBox")
   expect attribute_of(tab, ".print svg > g:nth-child(8)", "transform") == "translate(360 96)"
   expect attribute_of(tab, ".print svg > g:nth-child(8) .body", "fill").starts_with("#2c56b0")
