@@ -37,36 +37,65 @@ more presses until you undo or restart.
 
 ## What's proved
 
-- Two neighbors are given the very same curve for the side between them, however far each edge has
-  moved (art/outline.stet).
-- Two tiles with the same four edges are the same kind, and that's the kind in rule 2
-  (rules/chart.stet).
-- A press flips the pressed edge and those ahead of it, up to the first that's already bent its way,
-  and no other edge on the floor. The list of moving edges that the forecast is drawn from has
-  exactly those (rules/lane.stet, rules/floor.stet).
+- **Rule 1.** A creature's outline is its four sides, joined at its tile's corners. Two neighbors'
+  outlines have the very same points between them, one tile apart, however far each edge has moved
+  (art/outline.stet).
+- **Rule 2.** A tile's pattern is read from the four edges round it. Two tiles with the same pattern
+  are the same kind, and that's the kind in the rule (rules/grid.stet, rules/chart.stet).
+- **Rule 3.** A press flips the pressed edge and those ahead of it, up to the first that's already
+  bent its way, and no other edge on the floor. The forecast is given exactly those edges, and the
+  one that stops them (rules/lane.stet, rules/floor.stet).
+- An edge is a bump exactly when it bulges out of some tile, and it's named for that tile and side.
+  An edge between two tiles bulges from just one of them (rules/floor.stet, rules/bump.stet).
 - A floor matches a target exactly when every tile has the target's kind (rules/spread.stet).
-- Each press that's taken is counted once. One that's refused changes nothing, and none spoils a
-  game that's won (rules/game.stet).
-- Recording a win keeps the lower of the old score and the new one, and never loses or worsens any
-  score (rules/scores.stet).
+- A press is taken exactly when it's on a bump and the game isn't yet won, and it's counted once.
+  One that's refused changes nothing (rules/game.stet).
+- On a floor of any size, the solver's presses can be made in order and reach the target, no
+  shorter way exists, and it gives up only if there's no way at all (rules/solver.stet,
+  rules/route.stet). Hints and "out of reach" come from it.
+- Whatever its seed, a generated puzzle can be won in its par and in no fewer, and that par is at
+  least what its size calls for (rules/open_sea.stet).
+- Recording a win keeps the lower of that puzzle's old score and the new one. No other puzzle gains,
+  loses or changes a score (rules/scores.stet).
+
+The proofs stop at values. None says what the page draws, which function a click calls or what the
+browser saves. Nor do they say that a call ends without a panic, so that the solver and the
+generator always finish is only tested.
 
 ## What's only tested
 
-- That the four sides join into an outline that never crosses itself, which is the rest of "no gap
-  or overlap". That's tried for every pattern at rest and halfway, and for a sample of other moments.
-- Which four edges belong to a tile, and which edges are bumps.
-- That par, the hints and "out of reach" are right. The solver is compared with a search that tries
-  every press, for all 729 targets on each of five small floors.
-- That each of the journey's puzzles, and 120 generated ones, starts as all fish and is won in par.
-- All that the page shows and does. Page tests read back the outlines, the chart, the target, the
-  forecast, the scores and the saved file, and try the keyboard, reloads and two tabs.
+- That an outline never crosses itself, which is the rest of "no gap or overlap". Every side, and
+  every pair of sides, is tried at all its positions, as a chain of 25 straight lines.
+- That the outlines are written as paths and put in their places. A test reads back the seams on one
+  floor while two pushes cross.
+- That a click on a bump presses that bump. In Chromium, the pointer sweeps over bumps at rest, in
+  all 48 ways that one can meet another edge. While a push is passing, the buttons are already where
+  the bumps will end up.
+- That each of the journey's puzzles has the solver's par, and that those and 120 generated ones
+  start as all fish.
+- That a saved game comes back on the same puzzle. The journey, and 20 seeds for each size and for
+  free play, are compared with fingerprints of what they were (rules/choice.tests).
+- Undo, Redo, Restart, reloads and the bookmark, against a plain model of play. Other tests check
+  which puzzle a win is recorded for, its stars, and two tabs at once.
+- The print: that its sheet holds the floor at every size, that each creature is clipped to its own
+  outline, and that every part is there in all four color schemes.
+- All else that the page shows and does. Page tests read back the creatures, the chart, the target,
+  the forecast, the hints and the cards, and try the keyboard.
 
-The eyes, fins and colors were judged by eye. The sound's notes are tested, but nobody has heard them.
+Each eye is tested to lie inside its creature at rest, but the drawings were judged by eye. The
+sound's notes are tested, but nobody has heard them.
+
+## What's checked at run time
+
+That a target is the size of its floor, that a tile is on the floor, and that a forecast starts at a
+bump. Only a bug could break those. Saved data is checked as it's read: a bookmark for a puzzle that
+doesn't exist opens the first one, and presses that the rules refuse are skipped.
 
 ## The code
 
 It's in site/src. rules/ has the game and art/ has the drawings, both as plain functions with no vars
-or views. state/ has what the page knows, and views/ has what it shows.
+or views. state/ has what the page knows, and views/ has what it shows. The solver's lemmas are in
+rules/proofs/.
 
 The page uses Stet's look, icons, dialog, tooltips, shortcuts and extra/undo. It leaves these parts:
 
