@@ -29,6 +29,11 @@ pub fn blend(from: [Point], to: [Point], share: Percent) -> Curve {
 }
 
 pub fn moved(curve: [Point], offset: Point) -> Curve {
+  // The claims about neighbors' outlines rely on this moving every point alike.
+  claim result.size == curve.size and every i in 0..curve.size {
+    identical(result[i].x, curve[i].x + offset.x) and identical(result[i].y, curve[i].y + offset.y)
+  }
+
   curve.map(point => Point { x: point.x + offset.x, y: point.y + offset.y })
 }
 
