@@ -62,6 +62,21 @@ test "a click that just misses a bump still presses it" {
   expect kinds(tab) == "ffff" + "fccc" + "ffff"
 }
 
+test "a click on a nose that a push hasn't reached yet doesn't press the fin beside it" {
+  tab = open_puzzle(2)
+  tab.click("Nose in row 2, column 1")
+  click_at(tab, 348.0, 181.0)
+  expect kinds(tab) == "ffff" + "cccc" + "ffff"
+}
+
+test "a double click on a fin presses it once, with or without the animation" {
+  tab = open_puzzle(2)
+  tab.set_reduced_motion(each(false, true))
+  tab.point_at(css(".board"), 175.0, 195.0)
+  tab.double_click(css(".board"))
+  expect kinds(tab) == "fcff" + "fcff" + "ffff"
+}
+
 test "the largest puzzle and the dialogs fit a phone" {
   tab = open_puzzle(15)
   tab.resize(360, 740)
