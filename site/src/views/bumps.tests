@@ -1,7 +1,10 @@
+import random
 import test_tabs { BrowserTab, css, wait }
 import ../art/curve { Point }
+import ../art/figure
 import ../art/helpers { encloses, flattened, offset_of, points_of }
-import ../page_helpers { attribute_of, kinds, open_page, push, text_of }
+import ../page_helpers { attribute_of, kinds, open_page, open_puzzle, push, text_of }
+import ../rules/grid { Tile }
 import ../rules/helpers as rule_helpers { in_column, in_row }
 import ../rules/open_sea
 
@@ -85,10 +88,14 @@ test "the forecast's arrow sits at the tip of the bump" {
   }
 }
 
+fn selector_of(ground: Floor, tile: Tile) -> Text {
+  ".tile:nth-child({tile.row * ground.width() + tile.column + 1})"
+}
+
 // Points all over a bump, which is the part of its creature that's drawn past that side of the
 // tile. They keep a pixel or so inside it, since the pointer lands on whole pixels.
 fn points_on(tab: BrowserTab, ground: Floor, found: bump.Bump) -> List<Point> {
-  tile = ".tile:nth-child({found.owner.row * ground.width() + found.owner.column + 1})"
+  tile = selector_of(ground, found.owner)
   body = flattened(points_of(attribute_of(tab, "{tile} .body", "d")))
   around = curve.of("-1.5,-1.5 1.5,-1.5 1.5,1.5 -1.5,1.5")
   var points = List<Point>()
@@ -148,7 +155,7 @@ test "the pointer finds a bump's own button all over it, whichever edges it meet
     if meetings.size < 6 or meetings.all(it => tried.has(it)) { continue }
     for meeting in meetings { tried.add(meeting) }
 
-    found = bump.at(ground, edge) else panic("every inner edge is a bump")
+    found = bump_on(ground, edge)
     points = points_on(tab, ground, found)
     expect points.size >= 6
     for point in points {
@@ -160,4 +167,83 @@ test "the pointer finds a bump's own button all over it, whichever edges it meet
   // Each of the four bumps has six such edges, and each of those bends two ways.
   expect tried.size == 48
   expect missed == []
+}
+
+fn bump_on(ground: Floor, edge: Edge) -> bump.Bump {
+  bump.at(ground, edge) else panic("every inner edge is a bump")
+}
+
+// Whether the page has drawn an edge just as it will be once the floor is at rest.
+fn has_arrived(tab: BrowserTab, ground: Floor, edge: Edge) -> Bool {
+  found = bump_on(ground, edge)
+  drawn = points_of(attribute_of(tab, "{selector_of(ground, found.owner)} .body", "d"))
+  resting = outline.of(figure.resting_pose(ground.sides(found.owner)))
+  start = match found.part {
+    :wing => 0
+    :beak => 15
+    :fin => 30
+    :nose => 45
+  }
+
+  drawn[start..=start + 15] == resting[start..=start + 15]
+}
+
+// Each move of the pointer takes a frame, so Undo and Redo keep an edge going to and fro.
+test "during a push, the pointer finds a bump at rest, and nothing on one that's on its way" {
+  set_time_limit(4m)
+  (pressed, watched) = each((in_row(1, 1), in_row(1, 2)), (in_column(1, 1), in_column(1, 2)))
+  tab = open_puzzle(2)
+  tab.click(css("#{id_of(pressed)}"))
+  var ground = floor.calm(4, 3), other = floor.calm(4, 3)
+  floor.press(edit ground, pressed)
+
+  var rng = random.new(1), moving_tries = 0, wrong = List<Point>()
+  for _ in 0..300 {
+    if has_arrived(tab, ground, watched) {
+      tab.press(if ground.get(watched) == :sky { "z" } else { "y" })
+      ground = replace(edit other, ground)
+    }
+
+    // An edge on its way bulges from the tiles on both sides of it.
+    (edge, side) = match rng.below(3) {
+      0 => (watched, ground)
+      1 => (watched, other)
+      else => (bump.touching(ground, watched)[rng.below(6)], ground)
+    }
+
+    found = bump_on(side, edge)
+    point = rng.choice(points_on(tab, ground, found)) else continue
+    tab.point_at(css(".board"), point.x, point.y)
+    if not points_on(tab, ground, found).has(point) { continue }
+    if not has_arrived(tab, ground, edge) {
+      moving_tries += 1
+      if tab.count(css(".bump:hover")) != 0 { wrong.push(point) }
+    } else if tab.count(css("#{id_of(edge)}:hover")) != 1 {
+      wrong.push(point)
+    }
+  }
+
+  expect wrong == [] and moving_tries >= 80
+}
+
+// Without the animation, the second click comes after the bump has changed.
+test "a double click anywhere on a bump is one press" {
+  set_time_limit(4m)
+  tab = open_puzzle(2)
+  tab.set_reduced_motion(true)
+  edge = each(in_row(1, 2), in_column(1, 2))
+  var ground = floor.calm(4, 3)
+  if each(false, true) {
+    tab.click(css("#{id_of(edge)}"))
+    floor.press(edit ground, edge)
+  }
+
+  earlier = text_of(tab, ".presses")
+  for point in points_on(tab, ground, bump_on(ground, edge)).chunks(2).map(chunk => chunk[0]) {
+    tab.point_at(css(".board"), point.x, point.y)
+    tab.double_click(css(".board"))
+    expect text_of(tab, ".presses") != earlier
+    tab.press("z")
+    expect text_of(tab, ".presses") == earlier
+  }
 }
