@@ -33,7 +33,8 @@ Chromium. It needs Node 22.15 or later.
 3. **A push stops at the first edge that's already bent in its direction,** or else at the rim.
 
 A dent in the rim is nobody's bump, so it can't be pressed. A floor that matches its target takes no
-more presses until you undo or restart.
+more presses until you undo or restart. A double click is one press. A bump that a push is still
+moving takes no click until it arrives, though the keyboard needn't wait.
 
 ## What's proved
 
@@ -69,8 +70,8 @@ generator always finish is only tested.
 - That the outlines are written as paths and put in their places. A test reads back the seams on one
   floor while two pushes cross.
 - That a click on a bump presses that bump. In Chromium, the pointer sweeps over bumps at rest, in
-  all 48 ways that one can meet another edge. While a push is passing, the buttons are already where
-  the bumps will end up.
+  all 48 ways that one can meet another edge. It also tries edges that are moving and the bumps
+  beside them, and double clicks.
 - That each of the journey's puzzles has the solver's par, and that those and 120 generated ones
   start as all fish.
 - That a saved game comes back on the same puzzle. The journey, and 20 seeds for each size and for

@@ -8,6 +8,7 @@ test "pressing a nose changes the creatures to its right, and a beak changes the
   expect kinds(tab) == "ffff" + "ffff" + "ffff"
   tab.click("Nose in row 2, column 3")
   expect kinds(tab) == "ffff" + "ffcc" + "ffff"
+  wait(2s)
   tab.click("Beak in row 2, column 4")
   expect kinds(tab) == "ffff" + "ffff" + "ffff"
 }
@@ -16,6 +17,7 @@ test "pressing a fin changes the creatures above it, and a wing those below" {
   tab = open_tab("/")
   tab.click("Fin in row 3, column 2")
   expect kinds(tab) == "fcff" + "fcff" + "fcff"
+  wait(2s)
   tab.click("Wing in row 3, column 2")
   expect kinds(tab) == "fcff" + "ffff" + "ffff"
 }

@@ -153,6 +153,11 @@ pub fn edge_start(edge: Edge, height: Int) -> Point {
   }
 }
 
+// An edge as an SVG path, in its place on such a floor.
+pub fn edge_path(edge: Edge, position: Percent, height: Int) -> Text {
+  curve.path(curve.moved(edge_curve(edge.axis, position), edge_start(edge, height)))
+}
+
 // An SVG viewBox that holds a floor of this many tiles, with every bump on its rim.
 pub fn view_box(columns: Int, rows: Int) -> Text {
   far = corner(Tile { row: rows, column: columns })

@@ -101,7 +101,11 @@ fn perform(tab: BrowserTab, step: Step) {
     :press(edge) => {
       (x, y) = place_of(edge)
       id = if y % 2 == 1 { "row-{y / 2}-{x / 2}" } else { "column-{x / 2}-{3 - y / 2}" }
-      tab.click(css("#edge-{id}"))
+
+      // Only the keyboard can press an edge that's still on its way.
+      button = css("#edge-{id}")
+      is_on_its_way = tab.count(css("#edge-{id}.moving")) > 0
+      if is_on_its_way { tab.press_in(button, "enter") } else { tab.click(button) }
     }
     :undo => tab.press("z")
     :redo => tab.press("y")

@@ -42,7 +42,7 @@ pub view Board() {
     if play.current.goal is some(goal) { <Wishes ground={@ground} target={goal.target}/> }
     if advice.hint is some(edge) and not play.is_moving { <Hint ground={@ground} edge={edge}/> }
     if attention.bump is some(edge) { <Forecast ground={@ground} pressed={edge}/> }
-    <Bumps ground={@ground}/>
+    <Bumps ground={@ground} shown={@shown}/>
   </svg>
 }
 

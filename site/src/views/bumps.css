@@ -9,5 +9,8 @@
   -webkit-tap-highlight-color: transparent;
 }
 
+/* What's drawn there isn't yet the bump that a click would press. */
+.moving { pointer-events: none; }
+
 .bump[aria-disabled="true"] { cursor: default; }
 .bump:focus-visible { stroke: rgb(255 255 255 / 0.4); }

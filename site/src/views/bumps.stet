@@ -1,16 +1,18 @@
 // The invisible buttons that lie over the floor's bumps. Tab stops at just one of them, and the
 // arrow keys go to the others.
+import ../art/figure
 import ../art/outline
+import ../art/relief { Relief }
 import ../rules/bump
 import ../rules/floor { Floor }
 import ../rules/grid { Edge, Grid }
 import ../state/attention
 import ../state/play
-import ./overlays { edge_path }
 
-pub view Bumps(ground: Floor) {
+// The buttons are named by `ground`, and shaped by `shown`, which is the floor as it's drawn.
+pub view Bumps(ground: Floor, shown: Relief) {
   var tab_stop = Edge { axis: :row, lane: 0, at: 0 }
-  live shapes = ground.map(edge => edge_path(ground, edge))
+  live shapes = shown.map(edge => outline.edge_path(edge, shown.get(edge), shown.height()))
 
   <g class="bumps">
     for i, edge in ground.edges() key i {
@@ -21,6 +23,7 @@ pub view Bumps(ground: Floor) {
       <path
         id={id_of(edge)}
         class="bump"
+        class.moving={shown.get(edge) != figure.at_rest(ground.get(edge))}
         d={@shapes.get(edge)}
         clip-path="url(#room-{i})"
         role="button"
@@ -30,7 +33,9 @@ pub view Bumps(ground: Floor) {
         aria-disabled={found is none or play.shows_win}
         on.click={
           attention.point_at_edge(none)
-          play.press(edge)
+
+          // The rest of a double click would only push the new bump back.
+          if event.click_count <= 1 { play.press(edge) }
         }
         on.keydown={hear_key(event, ground, edge)}
         on.pointermove={if not event.touch { attention.point_at_edge(edge) }}

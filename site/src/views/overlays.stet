@@ -1,5 +1,4 @@
 // What's drawn over the floor to help the player, and takes no presses.
-import ../art/curve
 import ../art/figure
 import ../art/outline
 import ../rules/bump { Part }
@@ -35,8 +34,10 @@ const arrow = "M -4.5 0 H 4.5 M 0.5 -4 L 4.5 0 L 0.5 4"
 const bar = "M 0 -5 V 5"
 
 view Glow(ground: Floor, edge: Edge) {
-  <path class="halo" d={edge_path(ground, edge)}/>
-  <path class="glow" d={edge_path(ground, edge)}/>
+  live path = outline.edge_path(edge, figure.at_rest(ground.get(edge)), ground.height())
+
+  <path class="halo" d={@path}/>
+  <path class="glow" d={@path}/>
 }
 
 // A small disk at the tip of a bump, turned the way that a press there would go.
@@ -61,9 +62,4 @@ table tip_of(part: Part) -> Tip {
   :fin  => Tip { x: 72.0, y: 27.0, degrees: -90 }
   :beak => Tip { x: 42.0, y: 32.0, degrees: 180 }
   :wing => Tip { x: 52.0, y: -31.0, degrees: 90 }
-}
-
-pub fn edge_path(ground: Floor, edge: Edge) -> Text {
-  shape = outline.edge_curve(edge.axis, figure.at_rest(ground.get(edge)))
-  curve.path(curve.moved(shape, outline.edge_start(edge, ground.height())))
 }
