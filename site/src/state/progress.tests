@@ -104,3 +104,26 @@ test "the game goes on when nothing can be saved" {
   push(tab, ["Nose in row 1, column 1", "Next puzzle"])
   expect text_of(tab, ".title") == "Crosscurrent"
 }
+
+test "a pattern can be had back after a puzzle has been opened" {
+  tab = open_page()
+  push(tab, ["Puzzles", "New school", css("#edge-row-1-1"), css("#edge-column-2-1")])
+  made = kinds(tab)
+  pick_puzzle(tab, 2)
+  push(tab, ["Puzzles", "Back to your pattern"])
+  expect kinds(tab) == made and text_of(tab, ".presses") == "2"
+  tab.click("Undo")
+  expect text_of(tab, ".presses") == "1"
+}
+
+test "Undo in a tab that has fallen behind doesn't erase the pattern in another" {
+  first = open_page()
+  push(first, ["Puzzles", "New school", css("#edge-row-1-1")])
+  second = open_page()
+  push(first, [css("#edge-column-2-1"), css("#edge-row-3-2")])
+  made = kinds(first)
+  second.click("Undo")
+  first.reload()
+  push(first, ["Puzzles", "Back to your pattern"])
+  expect kinds(first) == made and text_of(first, ".presses") == "3"
+}
