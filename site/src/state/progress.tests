@@ -1,4 +1,5 @@
-import test_tabs { css }
+import random
+import test_tabs { BrowserTab, css }
 import ../page_helpers { kinds, open_page, open_puzzle, pick_puzzle, push, text_of }
 
 with test_tabs
@@ -126,4 +127,49 @@ test "Undo in a tab that has fallen behind doesn't erase the pattern in another"
   first.reload()
   push(first, ["Puzzles", "Back to your pattern"])
   expect kinds(first) == made and text_of(first, ".presses") == "3"
+}
+
+// All that a player can do with a pattern, short of changing it or making another.
+type Detour = puzzle | open_sea | new_school | press | undo | restart | reload | go_back
+
+fn take_detour(tab: BrowserTab, detour: Detour, pattern: (Text, Text)) {
+  match detour {
+    :puzzle => pick_puzzle(tab, 2)
+    :open_sea => push(tab, ["Puzzles", "The Shallows"])
+    :new_school => push(tab, ["Puzzles", "New school"])
+    :press => if not tab.is_visible("Free play") { tab.press_in(css("#edge-row-1-1"), "enter") }
+    :undo => if position_of(tab) != pattern { tab.press("z") }
+    :restart => tab.press("r")
+    :reload => tab.reload()
+    :go_back => {
+      tab.click("Puzzles")
+      tab.click(if tab.is_visible(way_back) { way_back } else { "Close" })
+    }
+  }
+}
+
+const way_back = "Back to your pattern"
+
+fn position_of(tab: BrowserTab) -> (Text, Text) { (kinds(tab), text_of(tab, ".presses")) }
+
+test "whatever else is done in either of two tabs, a pattern is there on the next visit" {
+  set_time_limit(3m)
+  maker = open_page()
+  push(maker, ["Puzzles", "New school", css("#edge-row-1-1"), css("#edge-column-2-1")])
+  behind = open_page()
+  push(maker, [css("#edge-row-3-2"), css("#edge-column-5-3")])
+  pattern = position_of(maker)
+
+  // Each detour comes first in each tab, and a few more follow at random.
+  (first, side) = (each(0..8), each(0..2))
+  tabs = [maker, behind]
+  take_detour(tabs[side], Detour.all[first], pattern)
+  var rng = random.new(2 * first + side)
+  for _ in 0..4 {
+    take_detour(tabs[rng.below(2)], Detour.all[rng.below(8)], pattern)
+  }
+
+  visit = open_page()
+  if position_of(visit) != pattern { take_detour(visit, :go_back, pattern) }
+  expect position_of(visit) == pattern
 }
