@@ -22,7 +22,10 @@ Chromium. It needs Node 22.15 or later.
   target is out of reach.
 - **Puzzles** has a journey of fifteen, endless new ones in three sizes, and free play.
 - The browser keeps your best scores on the journey, and the game that you played last. Opening
-  another puzzle drops that game.
+  another puzzle drops that game, and so does playing in another tab.
+- A free-play pattern isn't dropped. The last one that you left or restarted, in any tab, is under
+  **Puzzles**, as "Back to your pattern". Leaving another takes its place, so save a print of any
+  that you want for good.
 
 ## The rules
 
@@ -78,6 +81,7 @@ generator always finish is only tested.
   free play, are compared with fingerprints of what they were (rules/choice.tests).
 - Undo, Redo, Restart, reloads and the bookmark, against a plain model of play. Other tests check
   which puzzle a win is recorded for, its stars, and two tabs at once.
+- That a free-play pattern can be had back, after random detours in two tabs.
 - The print: that its sheet holds the floor at every size, that each creature is clipped to its own
   outline, and that every part is there in all four color schemes.
 - All else that the page shows and does. Page tests read back the creatures, the chart, the target,

@@ -4,7 +4,7 @@ import ../art/relief
 import ../rules/choice { Choice }
 import ../rules/game { Game }
 import ../rules/grid { Edge }
-import ./progress
+import ./progress { Bookmark }
 import ./sound
 
 const milliseconds_to_bend = 420.0
@@ -20,12 +20,17 @@ pub live is_moving = @shown != relief.of(@current.floor)
 // The celebration waits for the winning push to arrive.
 pub live shows_win = @current.is_won() and not @is_moving
 
-pub fn open(wanted: Choice) {
-  @chosen = wanted
-  @posed = wanted.puzzle()
+pub live bookmark = Bookmark { chosen: @chosen, presses: @current.presses }
+
+pub fn open(wanted: Choice) { reopen(Bookmark { chosen: wanted }) }
+
+pub fn reopen(saved: Bookmark) {
+  @chosen = saved.chosen
+  @posed = saved.chosen.puzzle()
   @current = @posed.new_game()
   @shown = relief.of(@current.floor)
   @history.clear()
+  replay(saved.presses)
   save()
 }
 
@@ -47,6 +52,10 @@ fn try_press(edge: Edge) -> Bool {
   true
 }
 
+fn replay(presses: [Edge]) {
+  for edge in presses { _ = try_press(edge) }
+}
+
 pub fn step_back() {
   if @history.undo(edit @current) { save() }
 }
@@ -62,15 +71,13 @@ pub fn start_over() {
 }
 
 fn save() {
-  progress.set_bookmark(progress.Bookmark { chosen: @chosen, presses: @current.presses })
+  progress.set_bookmark(@bookmark)
   if @chosen is :journey(_) and @current.is_won() {
     progress.record_win(@posed.title, @current.presses.size)
   }
 }
 
-task resume {
-  for edge in progress.bookmark.presses { _ = try_press(edge) }
-}
+task resume { replay(progress.bookmark.presses) }
 
 task follow_game {
   run while @is_moving

@@ -2,7 +2,6 @@ import json
 import random { Rng }
 import test_tabs { BrowserTab, css }
 import ../page_helpers { kinds, open_page, pick_puzzle, text_of }
-import ./progress { Bookmark }
 
 with test_tabs
 

@@ -173,3 +173,27 @@ test "whatever else is done in either of two tabs, a pattern is there on the nex
   if position_of(visit) != pattern { take_detour(visit, :go_back, pattern) }
   expect position_of(visit) == pattern
 }
+
+test "going back to one pattern keeps the other, and Undo in it doesn't disturb that" {
+  tab = open_page()
+  push(tab, ["Puzzles", "New school", css("#edge-row-1-1")])
+  first = position_of(tab)
+  push(tab, ["Puzzles", "New school"])
+  push(tab, [css("#edge-column-2-1"), css("#edge-row-3-2"), css("#edge-row-0-2"), "Undo"])
+  second = position_of(tab)
+  for expected in [first, second, first] {
+    push(tab, ["Puzzles", way_back])
+    expect position_of(tab) == expected
+  }
+}
+
+test "the way back is offered only for a pattern that isn't on the floor" {
+  tab = open_puzzle(2)
+  push(tab, ["Nose in row 2, column 1", "Puzzles", "New school", "Puzzles", "New school"])
+  push(tab, [css("#edge-row-1-1"), css("#edge-column-2-1"), "Puzzles"])
+  expect not tab.is_visible(way_back)
+  push(tab, ["Close", "Restart", "Puzzles"])
+  expect tab.is_visible(way_back)
+  push(tab, [way_back, css("#edge-row-3-2"), "Puzzles"])
+  expect not tab.is_visible(way_back)
+}

@@ -16,6 +16,11 @@ pub view Picker(on.close) {
     on.close()
   }
 
+  fn go_back(pattern: progress.Bookmark) {
+    play.reopen(pattern)
+    on.close()
+  }
+
   <TitledDialog title="Puzzles" on.close={on.close()}>
     <div class="journey">
       for place in 0..journey.puzzles.size {
@@ -34,8 +39,13 @@ pub view Picker(on.close) {
       </section>
       <section>
         <h3>"Free play"</h3>
-        <p class="muted">"Make a pattern of your own, with no target."</p>
-        <button on.click={pick(:free_play(play.new_seed()))}>"New school"</button>
+        <p class="muted">"Make your own pattern. The last one you leave is kept."</p>
+        <div class="row">
+          <button on.click={pick(:free_play(play.new_seed()))}>"New school"</button>
+          if progress.left_pattern is some(pattern) and not play.bookmark.includes(pattern) {
+            <button on.click={go_back(pattern)}>"Back to your pattern"</button>
+          }
+        </div>
       </section>
     </div>
   </TitledDialog>
