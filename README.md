@@ -53,7 +53,7 @@ moving takes no click until it arrives, though the keyboard needn't wait.
   An edge between two tiles bulges from just one of them (rules/floor.stet, rules/bump.stet).
 - A floor matches a target exactly when every tile has the target's kind (rules/spread.stet).
 - A press is taken exactly when it's on a bump and the game isn't yet won, and it's counted once.
-  One that's refused changes nothing (rules/game.stet).
+  One that's refused changes nothing (rules/game.stet). That a match wins the game is only tested.
 - On a floor of any size, the solver's presses can be made in order and reach the target, no
   shorter way exists, and it gives up only if there's no way at all (rules/solver.stet,
   rules/route.stet). Hints and "out of reach" come from it.

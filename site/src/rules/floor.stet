@@ -71,7 +71,7 @@ pub spec fn is_moved(floor: Floor, pressed: Edge, edge: Edge) -> Bool {
 pub fn moved_by(floor: Floor, pressed: Edge) -> List<Edge> {
   require is_bump(floor, pressed)
   claim every edge: Edge {
-    if floor.has_edge(edge) { result.has(edge) == is_moved(floor, pressed, edge) }
+    result.has(edge) == (floor.has_edge(edge) and is_moved(floor, pressed, edge))
   }
 
   (first, last) = lane.reach(floor.lane_of(pressed), pressed.at)
