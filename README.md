@@ -19,7 +19,7 @@ Chromium. It needs Node 22.15 or later.
 - A token on a creature shows what it still has to become. Par is the fewest presses that match the
   target, and earns three stars. Up to two more presses earn two.
 - Undo, Restart and Hint cost nothing. Some pushes can't be pushed back, so the page says when the
-  target is out of reach.
+  target is out of reach. Undo goes back up to 1,000 steps.
 - **Puzzles** has a journey of fifteen, endless new ones in three sizes, and free play.
 - The browser keeps your best scores on the journey, and the game that you played last. Opening
   another puzzle drops that game, and so does playing in another tab.
