@@ -21,8 +21,16 @@ Chromium. It needs Node 22.15 or later.
 - Undo, Restart and Hint cost nothing. Some pushes can't be pushed back, so the page says when the
   target is out of reach. Undo goes back up to 1,000 steps.
 - **Puzzles** has a journey of fifteen, endless new ones in three sizes, and free play.
-- The browser keeps your best scores on the journey, and the game that you played last. Opening
-  another puzzle drops that game, and so does playing in another tab.
+- Each journey puzzle keeps its unfinished game, which is one that has a press and isn't won. Its
+  card says "In progress", and the card or "Next puzzle" brings it back, with its presses to undo.
+  A puzzle that's won, restarted or undone to 0 presses opens at its start.
+- Each size of open sea keeps one puzzle, as it stands, from its first press until it's won, even
+  at 0 presses. It's under **Puzzles**, as in "Back to The Reef", unless that very game is on the
+  floor. A new puzzle of that size takes its place at its first press.
+- The browser keeps those games and your best scores on the journey, and all tabs share them. Where
+  two tabs play the same puzzle or size, the latest press, Undo, Redo or Restart decides what's
+  kept. Opening a puzzle or reloading changes no kept game. The page opens on the game that you
+  played or opened last.
 - A free-play pattern isn't dropped. The last one that you left or restarted, in any tab, is under
   **Puzzles**, as "Back to your pattern". Leaving another takes its place, so save a print of any
   that you want for good.
@@ -34,6 +42,14 @@ Chromium. It needs Node 22.15 or later.
    to the sky (right or up). With 0 or 1 to the sky it's a fish, with 2 a changeling, and with 3 or
    4 a bird. The page shows all sixteen patterns.
 3. **A push stops at the first edge that's already bent in its direction,** or else at the rim.
+
+These always hold too:
+
+- You win exactly when the floor matches the target.
+- A game comes back with exactly the floor and the count that you left, so leaving never improves a
+  score.
+- Nothing that you do in one journey puzzle, one size of open sea or free play changes the game
+  that's kept for another, in any tab.
 
 A dent in the rim is nobody's bump, so it can't be pressed. A floor that matches its target takes no
 more presses until you undo or restart. A double click is one press. A bump that a push is still
