@@ -15,7 +15,12 @@ pub type Game {
 
 pub fn Game.new(take floor: Floor, take goal: Goal?) -> Game { Game { floor, goal, presses: [] } }
 
-pub fn Game.is_won(self) -> Bool { @goal is some(goal) and spread.matches(@floor, goal.target) }
+pub fn Game.is_won(self) -> Bool {
+  // Nothing but the match decides it, however many presses that took.
+  claim result == (@goal is some(wanted) and spread.matches(@floor, wanted.target))
+
+  @goal is some(goal) and spread.matches(@floor, goal.target)
+}
 
 // Returns false if the edge isn't a bump, or the game is over.
 pub fn Game.press(edit self, pressed: Edge) -> Bool {
