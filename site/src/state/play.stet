@@ -1,10 +1,11 @@
 // The game that's being played, and the picture of its floor.
 import extra/undo
 import ../art/relief
+import ../rules/bookmark { Bookmark }
 import ../rules/choice { Choice }
 import ../rules/game { Game }
 import ../rules/grid { Edge }
-import ./progress { Bookmark }
+import ./progress
 import ./sound
 
 const milliseconds_to_bend = 420.0

@@ -1,4 +1,5 @@
 // The dialog in which the player chooses what to play.
+import ../rules/bookmark { Bookmark }
 import ../rules/choice { Choice, Place }
 import ../rules/game
 import ../rules/journey
@@ -16,7 +17,7 @@ pub view Picker(on.close) {
     on.close()
   }
 
-  fn go_back(pattern: progress.Bookmark) {
+  fn go_back(pattern: Bookmark) {
     play.reopen(pattern)
     on.close()
   }
