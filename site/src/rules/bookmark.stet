@@ -1,6 +1,7 @@
 // A game as it's saved.
 import json { Json }
 import ./choice { Choice }
+import ./game { Game }
 import ./grid { Edge }
 
 // The game is kept as its presses and not its floor, so resuming goes through the rules again.
@@ -18,4 +19,36 @@ pub fn Bookmark.is_lost_under(self, latest: Bookmark) -> Bool {
   if @chosen is not :free_play(_) or @presses.is_empty() { return false }
   is_undo = @includes(latest) and latest.presses.size == @presses.size - 1
   not is_undo and not latest.includes(self)
+}
+
+pub fn Bookmark.game(self) -> Game { replayed(@chosen.puzzle().new_game(), @presses) }
+
+// Presses that the rules refuse are skipped.
+fn replayed(start: Game, presses: [Edge]) -> Game {
+  claim identical(result, after(start, presses))
+
+  // Whatever was tried, the presses that were counted lead to the same floor and the same count.
+  claim if start.presses.is_empty() { identical(result, after(start, result.presses)) }
+
+  var resumed = start
+  for done, edge in presses {
+    invariant identical(resumed, after(start, presses[..done]))
+    invariant if start.presses.is_empty() { identical(resumed, after(start, resumed.presses)) }
+
+    resumed = tried(resumed, edge)
+  }
+
+  resumed
+}
+
+spec fn after(start: Game, presses: [Edge]) -> Game {
+  last = presses.last() else return start
+  tried(after(start, presses[..presses.size - 1]), last)
+}
+
+fn tried(take played: Game, edge: Edge) -> Game {
+  claim identical(result, old played) or result.presses == (old played).presses + [edge]
+
+  _ = played.press(edge)
+  played
 }
