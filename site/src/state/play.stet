@@ -23,7 +23,14 @@ pub live shows_win = @current.is_won() and not @is_moving
 
 pub live bookmark = Bookmark { chosen: @chosen, presses: @current.presses }
 
-pub fn open(wanted: Choice) { reopen(Bookmark { chosen: wanted }) }
+// A journey puzzle opens on its kept game, and anything else at its start.
+pub fn open(wanted: Choice) {
+  kept = if wanted is :journey(place) { progress.kept(:journey(place)) } else { none }
+  opening = kept else Bookmark { chosen: wanted }
+
+  // Opening the game that's already on the floor doesn't throw its Undo and Redo away.
+  if opening != @bookmark { reopen(opening) }
+}
 
 pub fn reopen(saved: Bookmark) {
   @chosen = saved.chosen
@@ -32,7 +39,7 @@ pub fn reopen(saved: Bookmark) {
   @shown = relief.of(@current.floor)
   @history.clear()
   replay(saved.presses)
-  save()
+  progress.set_bookmark(@bookmark)
 }
 
 pub fn open_next() { open(@chosen.next(new_seed())) }
@@ -71,8 +78,10 @@ pub fn start_over() {
   save()
 }
 
+// This follows each press, Undo, Redo and Restart. Nothing else may change a kept game.
 fn save() {
   progress.set_bookmark(@bookmark)
+  progress.record_move(@bookmark)
   if @chosen is :journey(_) and @current.is_won() {
     progress.record_win(@posed.title, @current.presses.size)
   }

@@ -56,7 +56,14 @@ fn Position.pressed(self, from_x: Int, from_y: Int) -> Position? {
 // A game's positions, from its start to where it stands.
 type Line = List<Position>
 
-data Model { number: Int, target: Text, line: Line, undone: List<Line> = [], done: List<Line> = [] }
+data Model {
+  number: Int,
+  target: Text,
+  line: Line,
+  undone: List<Line> = [],
+  done: List<Line> = [],
+  left: Map<Int, Line> = Map(),  // What each puzzle that has been left will open on.
+}
 
 fn Model.new(number: Int) -> Model {
   (lines, target) = [(first_flight, "bbbbffffffff"), (crosscurrent, "fcffcbccfcff")][number - 1]
@@ -67,6 +74,11 @@ fn Model.now(self) -> Position { @line[@line.size - 1] }
 
 fn Model.step_to(edit self, take line: Line) {
   @done.push(replace(edit @line, line))
+  @undone.clear()
+}
+
+fn Model.resume(edit self) {
+  @done = List.filled_by(@line.size - 1, last => @line[..=last].map(it => it))
   @undone.clear()
 }
 
@@ -87,11 +99,14 @@ fn Model.apply(edit self, step: Step) {
     :undo => if @done.pop() is some(line) { @undone.push(replace(edit @line, line)) }
     :redo => if @undone.pop() is some(line) { @done.push(replace(edit @line, line)) }
     :restart => if @line.size > 1 { @step_to(@line[..1]) }
-    :reload => {
-      @done = List.filled_by(@line.size - 1, last => @line[..=last].map(it => it))
-      @undone.clear()
+    :reload => @resume()
+    :open(number) => if is_won or number != @number {
+      var left = @left
+      left[@number] = if is_won { Model(@number).line } else { @line }
+      self = Model { ..Model(number), left }
+      if @left.get(number) is some(line) { @line = line }
+      @resume()
     }
-    :open(number) => if is_won or number != @number { self = Model(number) }
   }
 }
 

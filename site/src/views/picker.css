@@ -7,6 +7,7 @@
 .puzzle {
   --mosaic-height: 4.75rem;
   display: grid;
+  align-content: start;
   justify-items: center;
   gap: 0.25rem;
   height: auto;
@@ -26,6 +27,8 @@
   color: var(--muted-foreground);
   font-size: 0.75rem;
 }
+
+.unfinished { color: var(--gold); font-size: 0.75rem; }
 
 .beyond { display: flex; flex-wrap: wrap; gap: 1rem 3rem; }
 h3 { margin: 0; font-size: 1.2rem; font-weight: 500; }

@@ -12,8 +12,7 @@ import ./titled_dialog { TitledDialog }
 
 pub view Picker(on.close) {
   fn pick(chosen: Choice) {
-    // Picking the puzzle that's already open doesn't throw its presses away.
-    if chosen != play.chosen or play.current.is_won() { play.open(chosen) }
+    play.open(chosen)
     on.close()
   }
 
@@ -69,5 +68,10 @@ view Card(place: Place, on.pick) {
         <span>"par {goal.par}"</span>
       }
     </span>
+    if progress.kept(:journey(place)) is some(kept) {
+      <span class="unfinished">
+        "In progress: {kept.presses.size.with_noun("press", "presses")}"
+      </span>
+    }
   </button>
 }
