@@ -1,5 +1,5 @@
 import test_tabs { BrowserTab, css, open_tab, wait }
-import ./page_helpers { kinds, open_page, open_puzzle }
+import ./page_helpers { kinds, open_page, open_puzzle, pick_puzzle, push }
 
 with test_tabs
 
@@ -87,6 +87,22 @@ test "the largest puzzle and the dialogs fit a phone" {
     tab.click(opener)
     expect not tab.overflows_horizontally(css("dialog"))
     tab.click("Close")
+  }
+}
+
+test "the puzzles fit a phone with a game kept in every size" {
+  tab = open_page()
+  for choice in ["The Shallows", "The Reef", "The Deep", "New school"] {
+    push(tab, ["Puzzles", choice])
+    tab.press_in(css("#edge-row-1-1"), "enter")
+  }
+
+  pick_puzzle(tab, 2)
+  push(tab, ["Nose in row 2, column 1", "Nose in row 3, column 1", "Puzzles"])
+  tab.resize(360, 740)
+  expect tab.count(css(".ways-back button")) == 3 and tab.is_visible("In progress: 2 presses")
+  for part in ["html", "dialog", ".puzzle:nth-child(2)"] {
+    expect not tab.overflows_horizontally(css(part))
   }
 }
 

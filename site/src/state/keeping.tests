@@ -1,6 +1,6 @@
 // Leaving a game, and coming back to it.
-import test_tabs { BrowserTab, css }
-import ../page_helpers { kinds, open_page, open_puzzle, pick_puzzle, push, text_of }
+import test_tabs { BrowserTab, css, wait }
+import ../page_helpers { attribute_of, kinds, open_page, open_puzzle, pick_puzzle, push, text_of }
 
 with test_tabs
 
@@ -109,4 +109,113 @@ test "games are kept for as long as the page is open, even when nothing can be s
   pick_puzzle(tab, 2)
   expect heading(tab) == "Crosscurrent 1"
   expect in_progress(tab) == ["2. In progress: 1 press", "3. In progress: 1 press"]
+}
+
+// All that tells one game from another.
+data Seen { title: Text, target: Text, par: Text, kinds: Text, presses: Text }
+
+fn seen(tab: BrowserTab) -> Seen {
+  Seen {
+    title: text_of(tab, ".title"),
+    target: attribute_of(tab, ".target .mosaic", "aria-label"),
+    par: text_of(tab, ".par"),
+    kinds: kinds(tab),
+    presses: text_of(tab, ".presses"),
+  }
+}
+
+fn ways_back(tab: BrowserTab) -> List<Text> {
+  tab.click("Puzzles")
+  labels = tab.texts(css(".ways-back button"))
+  tab.click("Close")
+  labels
+}
+
+// An edge between two tiles is always a bump, whatever was dealt.
+fn press_in_row(tab: BrowserTab, row: Int) { tab.press_in(css("#edge-row-{row}-1"), "enter") }
+
+fn win_by_hints(tab: BrowserTab) {
+  while not tab.is_disabled("Hint") {
+    push(tab, ["Hint"])
+    shape = attribute_of(tab, ".hint .glow", "d")
+    tab.press_in(css(".bump[d=\"{shape}\"]"), "enter")
+  }
+
+  wait(3s)
+}
+
+test "each size of open sea keeps a puzzle, until a new one has its first press" {
+  tab = open_page()
+  push(tab, ["Puzzles", "The Reef"])
+  press_in_row(tab, 0)
+  press_in_row(tab, 1)
+  reef = seen(tab)
+  push(tab, ["Puzzles", "The Deep"])
+  press_in_row(tab, 0)
+  deep = seen(tab)
+  expect (reef.presses, deep.presses) == ("2", "1")
+  pick_puzzle(tab, 1)
+  tab.reload()
+  expect ways_back(tab) == ["Back to The Reef", "Back to The Deep"]
+  push(tab, ["Puzzles", "Back to The Reef"])
+  expect seen(tab) == reef and ways_back(tab) == ["Back to The Deep"]
+  push(tab, ["Puzzles", "Back to The Deep"])
+  expect seen(tab) == deep and ways_back(tab) == ["Back to The Reef"]
+
+  push(tab, ["Puzzles", "The Reef"])
+  expect seen(tab).target != reef.target and heading(tab) == "The Reef 0"
+  push(tab, ["Puzzles", "Back to The Reef"])
+  expect seen(tab) == reef
+
+  push(tab, ["Puzzles", "The Reef"])
+  newest = seen(tab)
+  press_in_row(tab, 0)
+  tab.click("Restart")
+  expect ways_back(tab) == ["Back to The Deep"]
+  pick_puzzle(tab, 1)
+  push(tab, ["Puzzles", "Back to The Reef"])
+  expect seen(tab) == newest and newest.target != reef.target and newest.presses == "0"
+  push(tab, ["Puzzles", "Back to The Deep"])
+  expect seen(tab) == deep
+}
+
+test "a win ends an open-sea puzzle's keeping, and Undo keeps it again" {
+  is_undone = each(false, true)
+  tab = open_page()
+  push(tab, ["Puzzles", "The Shallows"])
+  win_by_hints(tab)
+  expect tab.count(css(".victory .earned")) == 3
+  if is_undone { tab.click("Undo") }
+  left = seen(tab)
+  push(tab, if is_undone { ["Puzzles", "The Shallows"][..] } else { ["Next puzzle"][..] })
+  expect heading(tab) == "The Shallows 0" and seen(tab).target != left.target
+  expect ways_back(tab).size == if is_undone { 1 } else { 0 }
+  if is_undone {
+    push(tab, ["Puzzles", "Back to The Shallows"])
+    expect seen(tab) == left
+  }
+}
+
+test "the journey's last \"Next puzzle\" deals a new reef, and leaves the kept one" {
+  tab = open_page()
+  push(tab, ["Puzzles", "The Reef"])
+  press_in_row(tab, 0)
+  reef = seen(tab)
+  pick_puzzle(tab, 15)
+  win_by_hints(tab)
+  tab.click("Next puzzle")
+  expect heading(tab) == "The Reef 0" and seen(tab).target != reef.target
+  push(tab, ["Puzzles", "Back to The Reef"])
+  expect seen(tab) == reef
+}
+
+test "a tab is offered the way back to its own open-sea puzzle, once another has played on" {
+  behind = open_page()
+  push(behind, ["Puzzles", "The Reef"])
+  press_in_row(behind, 0)
+  ahead = open_page()
+  press_in_row(ahead, 1)
+  expect ways_back(ahead).is_empty()
+  push(behind, ["Puzzles", "Back to The Reef"])
+  expect seen(behind) == seen(ahead) and heading(behind) == "The Reef 2"
 }

@@ -28,8 +28,10 @@
   font-size: 0.75rem;
 }
 
-.unfinished { color: var(--gold); font-size: 0.75rem; }
+.unfinished { color: var(--gold); font-size: 0.75rem; text-align: center; white-space: normal; }
 
 .beyond { display: flex; flex-wrap: wrap; gap: 1rem 3rem; }
+section { flex: 1 1 18rem; }
+.ways-back:has(button) { margin-top: 0.5rem; }
 h3 { margin: 0; font-size: 1.2rem; font-weight: 500; }
 p { margin: 0 0 0.5rem; }

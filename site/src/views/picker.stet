@@ -16,8 +16,8 @@ pub view Picker(on.close) {
     on.close()
   }
 
-  fn go_back(pattern: Bookmark) {
-    play.reopen(pattern)
+  fn go_back(kept: Bookmark) {
+    play.reopen(kept)
     on.close()
   }
 
@@ -30,10 +30,17 @@ pub view Picker(on.close) {
     <div class="beyond">
       <section>
         <h3>"Open sea"</h3>
-        <p class="muted">"Get a new puzzle every time."</p>
+        <p class="muted">"Get a new puzzle. At its first press, it replaces the one kept for its size."</p>
         <div class="row">
           for depth in Depth.all {
             <button on.click={pick(:open_sea(depth, play.new_seed()))}>{depth.title}</button>
+          }
+        </div>
+        <div class="row ways-back">
+          for depth in Depth.all {
+            if progress.kept(:open_sea(depth)) is some(kept) and kept != play.bookmark {
+              <button on.click={go_back(kept)}>"Back to {depth.title}"</button>
+            }
           }
         </div>
       </section>
