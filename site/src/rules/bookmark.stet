@@ -5,7 +5,13 @@ import ./game { Game }
 import ./grid { Edge }
 
 // The game is kept as its presses and not its floor, so resuming goes through the rules again.
-pub data Bookmark { chosen: Choice = :journey(0), presses: List<Edge> = [] }
+pub data Bookmark {
+  chosen: Choice = :journey(0),
+  presses: List<Edge> = [],
+
+  // This is set as the page saves its bookmark. The versions before the shelf leave it out.
+  knows_shelf: Bool = false,
+}
 pub Bookmark is Json
 
 // Whether this is the other's game or a later stage of it, so that Undo leads there.

@@ -48,6 +48,18 @@ pub fn Shelf.record(edit self, played: Bookmark) {
   }
 }
 
+// The versions before the shelf kept one game, in the bookmark alone. They also saved one that had
+// merely been opened, so it takes a press to show that it was played.
+pub fn Shelf.adopt(edit self, saved: Bookmark) {
+  claim if saved.knows_shelf or saved.presses.is_empty() { identical(self, old self) }
+  claim every other: Berth {
+    if berth_of(saved.chosen) != other { @latest(other) == (old self).latest(other) }
+  }
+
+  if saved.knows_shelf or saved.presses.is_empty() { return }
+  if not saved.game().presses.is_empty() { @record(saved) }
+}
+
 // The game to come back to, if there is one. The rules judge it here, and not as it's recorded,
 // since saved presses may have been damaged.
 pub fn Shelf.kept(self, berth: Berth) -> Bookmark? {

@@ -1,5 +1,5 @@
 // Leaving a game, and coming back to it.
-import test_tabs { BrowserTab, css, wait }
+import test_tabs { BrowserTab, css, open_blank_tab, wait }
 import ../page_helpers { attribute_of, kinds, open_page, open_puzzle, pick_puzzle, push, text_of }
 
 with test_tabs
@@ -218,4 +218,118 @@ test "a tab is offered the way back to its own open-sea puzzle, once another has
   expect ways_back(ahead).is_empty()
   push(behind, ["Puzzles", "Back to The Reef"])
   expect seen(behind) == seen(ahead) and heading(behind) == "The Reef 2"
+}
+
+const nose = `{"axis":"row","lane":1,"at":0}`
+const fin = `{"axis":"column","lane":1,"at":0}`
+const refused = `{"axis":"row","lane":9,"at":0}`
+
+// A bookmark as the version before the shelf wrote it.
+fn old_bookmark(chosen: Str, presses: [Str]) -> Text {
+  `{"chosen":` + chosen + `,"presses":[` + presses.join(",") + `]}`
+}
+
+fn open_with(bookmark: Str) -> BrowserTab {
+  tab = open_blank_tab()
+  tab.store(:local, "bookmark", bookmark)
+  tab.visit("/")
+  tab.set_frame_rate(4)
+  tab
+}
+
+test "an unfinished game that the last version saved is kept" {
+  tab = open_with(old_bookmark(`{"journey":1}`, [nose]))
+  pick_puzzle(tab, 4)
+  if each(false, true) { tab.reload() }
+  expect in_progress(tab) == ["2. In progress: 1 press"]
+  pick_puzzle(tab, 2)
+  expect heading(tab) == "Crosscurrent 1" and kinds(tab) == "ffff" + "cccc" + "ffff"
+}
+
+test "the last version's game is in progress at once, and its scores and pattern stay" {
+  tab = open_with(old_bookmark(`{"journey":1}`, [nose]))
+  tab.store(:local, "scores", `{"best":{"Crosscurrent":3}}`)
+  tab.store(:local, "pattern", old_bookmark(`{"free_play":7}`, [`{"axis":"row","lane":1,"at":1}`]))
+  tab.reload()
+  expect in_progress(tab) == ["2. In progress: 1 press"]
+  pick_puzzle(tab, 2)
+  expect heading(tab) == "Crosscurrent 1"
+  push(tab, ["Puzzles", "Back to your pattern", "Puzzles"])
+  expect heading(tab) == "Your Own Pattern 1"
+  expect tab.texts(css(".best, .unfinished")) == ["3 / par 2", "In progress: 1 press"]
+}
+
+test "the last version's game is judged by the presses that the rules take" {
+  (presses, notes) = each(
+    ([refused, nose][..], "2. In progress: 1 press"),
+    ([refused][..], ""),
+    ([nose, fin][..], ""),
+  )
+  tab = open_with(old_bookmark(`{"journey":1}`, presses))
+  pick_puzzle(tab, 4)
+  expect in_progress(tab).join("") == notes
+}
+
+const shallows = `{"open_sea":["shallows",999999999]}`
+
+test "an open-sea puzzle that the last version saved is kept" {
+  tab = open_with(old_bookmark(shallows, [`{"axis":"row","lane":0,"at":0}`]))
+  left = seen(tab)
+  expect ways_back(tab).is_empty()
+  push(tab, ["Puzzles", "The Shallows", "Puzzles", "Back to The Shallows"])
+  expect seen(tab) == left and left.kinds == "bcbc" + "ffff" + "ffff"
+}
+
+test "an open-sea puzzle that the last version had only dealt isn't kept" {
+  tab = open_with(old_bookmark(shallows, [each("", refused)]))
+  expect heading(tab) == "The Shallows 0"
+  pick_puzzle(tab, 4)
+  expect ways_back(tab).is_empty()
+}
+
+test "the last version's game doesn't come back once it's been restarted" {
+  tab = open_with(old_bookmark(`{"journey":1}`, [nose]))
+  tab.click("Restart")
+  tab.reload()
+  expect in_progress(tab).is_empty()
+}
+
+test "a press in a tab that still runs the last version is kept, even if this one slept through it" {
+  tab = open_puzzle(2)
+  push(tab, ["Nose in row 1, column 1", "Nose in row 3, column 1"])
+  pick_puzzle(tab, 3)
+  tab.store(:local, "bookmark", old_bookmark(`{"journey":1}`, [nose]), is_heard: each(true, false))
+  push(tab, ["Nose in row 2, column 2"])
+  expect in_progress(tab) == ["2. In progress: 1 press", "3. In progress: 1 press"]
+}
+
+test "a game that couldn't be saved is saved as it's left, if there's room by then" {
+  tab = open_puzzle(2)
+  tab.set_storage_full(true)
+  push(tab, ["Nose in row 2, column 1"])
+  tab.set_storage_full(false)
+  pick_puzzle(tab, 3)
+  tab.reload()
+  expect in_progress(tab) == ["2. In progress: 1 press"]
+}
+
+test "a tab that couldn't save doesn't erase what another has kept since" {
+  (failed, other) = (open_puzzle(2), open_puzzle(3))
+  failed.set_storage_full(true)
+  push(failed, ["Nose in row 2, column 1"])
+  failed.set_storage_full(false)
+  push(other, ["Nose in row 2, column 2"])
+  push(failed, ["Undo"])
+  pick_puzzle(failed, 3)
+  expect in_progress(open_page()) == ["3. In progress: 1 press"]
+}
+
+test "a shelf that can't be read keeps nothing, and play goes on" {
+  tab = open_page()
+  tab.store(:local, "shelf", `{"games":[{"chosen":{"journey":99}}]}`)
+  tab.reload()
+  expect in_progress(tab).is_empty()
+  push(tab, ["Nose in row 2, column 1"])
+  tab.reload()
+  expect in_progress(tab) == ["1. In progress: 1 press"]
 }

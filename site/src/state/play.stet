@@ -25,7 +25,7 @@ pub live bookmark = Bookmark { chosen: @chosen, presses: @current.presses }
 
 // A journey puzzle opens on its kept game, and anything else at its start.
 pub fn open(wanted: Choice) {
-  kept = if wanted is :journey(place) { progress.kept(:journey(place)) } else { none }
+  kept = if wanted is :journey(place) { progress.games.kept(:journey(place)) } else { none }
   opening = kept else Bookmark { chosen: wanted }
 
   // Opening the game that's already on the floor doesn't throw its Undo and Redo away.
@@ -78,10 +78,8 @@ pub fn start_over() {
   save()
 }
 
-// This follows each press, Undo, Redo and Restart. Nothing else may change a kept game.
 fn save() {
-  progress.set_bookmark(@bookmark)
-  progress.record_move(@bookmark)
+  progress.set_bookmark(@bookmark, is_move: true)
   if @chosen is :journey(_) and @current.is_won() {
     progress.record_win(@posed.title, @current.presses.size)
   }

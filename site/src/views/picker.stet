@@ -38,7 +38,7 @@ pub view Picker(on.close) {
         </div>
         <div class="row ways-back">
           for depth in Depth.all {
-            if progress.kept(:open_sea(depth)) is some(kept) and kept != play.bookmark {
+            if progress.games.kept(:open_sea(depth)) is some(kept) and kept != play.bookmark {
               <button on.click={go_back(kept)}>"Back to {depth.title}"</button>
             }
           }
@@ -75,7 +75,7 @@ view Card(place: Place, on.pick) {
         <span>"par {goal.par}"</span>
       }
     </span>
-    if progress.kept(:journey(place)) is some(kept) {
+    if progress.games.kept(:journey(place)) is some(kept) {
       <span class="unfinished">
         "In progress: {kept.presses.size.with_noun("press", "presses")}"
       </span>
