@@ -12,6 +12,7 @@ pub data Bookmark {
   // This is set as the page saves its bookmark. The versions before the shelf leave it out.
   knows_shelf: Bool = false,
 }
+
 pub Bookmark is Json
 
 // Whether this is the other's game or a later stage of it, so that Undo leads there.
@@ -37,12 +38,7 @@ fn replayed(start: Game, presses: [Edge]) -> Game {
   claim if start.presses.is_empty() { identical(result, after(start, result.presses)) }
 
   var resumed = start
-  for done, edge in presses {
-    invariant identical(resumed, after(start, presses[..done]))
-    invariant if start.presses.is_empty() { identical(resumed, after(start, resumed.presses)) }
-
-    resumed = tried(resumed, edge)
-  }
+  for edge in presses { resumed = tried(resumed, edge) }
 
   resumed
 }

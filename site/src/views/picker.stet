@@ -30,7 +30,9 @@ pub view Picker(on.close) {
     <div class="beyond">
       <section>
         <h3>"Open sea"</h3>
-        <p class="muted">"Get a new puzzle. At its first press, it replaces the one kept for its size."</p>
+        <p class="muted">
+          "Get a new puzzle. At its first press, it replaces the one kept for its size."
+        </p>
         <div class="row">
           for depth in Depth.all {
             <button on.click={pick(:open_sea(depth, play.new_seed()))}>{depth.title}</button>
