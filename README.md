@@ -33,7 +33,9 @@ Chromium. It needs Node 22.15 or later.
   played or opened last.
 - A free-play pattern isn't dropped. The last one that you left or restarted, in any tab, is under
   **Puzzles**, as "Back to your pattern". Leaving another takes its place, so save a print of any
-  that you want for good.
+  that you want for good. A pattern counts as left once any tab goes on to another game.
+- If the browser can't save, the page says so and play goes on. Games are then kept only until the
+  tab is reloaded or closed.
 
 ## The rules
 
@@ -69,7 +71,9 @@ moving takes no click until it arrives, though the keyboard needn't wait.
   An edge between two tiles bulges from just one of them (rules/floor.stet, rules/bump.stet).
 - A floor matches a target exactly when every tile has the target's kind (rules/spread.stet).
 - A press is taken exactly when it's on a bump and the game isn't yet won, and it's counted once.
-  One that's refused changes nothing (rules/game.stet). That a match wins the game is only tested.
+  One that's refused changes nothing (rules/game.stet).
+- A game is won exactly when it has a target and its floor matches it (rules/game.stet). That the
+  page then shows the win and records it is only tested.
 - On a floor of any size, the solver's presses can be made in order and reach the target, no
   shorter way exists, and it gives up only if there's no way at all (rules/solver.stet,
   rules/route.stet). Hints and "out of reach" come from it.
@@ -77,6 +81,12 @@ moving takes no click until it arrives, though the keyboard needn't wait.
   least what its size calls for (rules/open_sea.stet).
 - Recording a win keeps the lower of that puzzle's old score and the new one. No other puzzle gains,
   loses or changes a score (rules/scores.stet).
+- Recording a game makes it the latest for its journey puzzle or its size of open sea, and changes
+  no other's. Recording free play changes none. The latest is offered back exactly when it isn't
+  won and, on the journey, has a press. It has the same puzzle and every press that counted
+  (rules/shelf.stet). Recording at each move, and not on opening, is only tested.
+- Replaying the presses that a game counted gives that very game, with its floor and its count
+  (rules/bookmark.stet). The page replays them itself, to rebuild Undo, and that's only tested.
 
 The proofs stop at values. None says what the page draws, which function a click calls or what the
 browser saves. Nor do they say that a call ends without a panic, so that the solver and the
@@ -97,6 +107,9 @@ generator always finish is only tested.
   free play, are compared with fingerprints of what they were (rules/choice.tests).
 - Undo, Redo, Restart, reloads and the bookmark, against a plain model of play. Other tests check
   which puzzle a win is recorded for, its stars, and two tabs at once.
+- That the page keeps games and brings them back. Two tabs play at random on the journey, the open
+  sea and free play, against a plain model of what's kept. Other tests try the last version's
+  saves, damaged ones and a full storage (state/keeping.tests).
 - That a free-play pattern can be had back, after random detours in two tabs.
 - The print: that its sheet holds the floor at every size, that each creature is clipped to its own
   outline, and that every part is there in all four color schemes.
@@ -110,7 +123,8 @@ sound's notes are tested, but nobody has heard them.
 
 That a target is the size of its floor, that a tile is on the floor, and that a forecast starts at a
 bump. Only a bug could break those. Saved data is checked as it's read: a bookmark for a puzzle that
-doesn't exist opens the first one, and presses that the rules refuse are skipped.
+doesn't exist opens the first one, and presses that the rules refuse are skipped. The kept games are
+saved together, so if their text can't be read, none is kept.
 
 ## The code
 
