@@ -32,10 +32,39 @@ Chromium. It needs Node 22.15 or later.
   kept. Opening a puzzle or reloading changes no kept game. The page opens on the game that you
   played or opened last.
 - A free-play pattern isn't dropped. The last one that you left or restarted, in any tab, is under
-  **Puzzles**, as "Back to your pattern". Leaving another takes its place, so save a print of any
-  that you want for good. A pattern counts as left once any tab goes on to another game.
+  **Puzzles**, as "Back to your pattern". Leaving another takes its place, so add any that you want
+  for good to the album. A pattern counts as left once any tab goes on to another game.
 - If the browser can't save, the page says so and play goes on. Games are then kept only until the
   tab is reloaded or closed.
+
+### The album
+
+- **Save** adds any game that has a press, under a name and in the chosen colors. A name is trimmed,
+  has 1 to 40 characters, and may repeat. A character is what a reader sees as one, such as an emoji
+  or an accented letter. The name is only for the album, and "Save SVG" uses the game's title.
+- The album holds 30 entries, newest first, and all tabs share it. It refuses a game whose starting
+  and finished floors are an entry's, edge for edge, and names that entry. If the browser can't
+  save an entry, the dialog says so and it isn't added.
+- **Print** saves an entry's SVG. **Keep shaping** opens its floor as a new free-play pattern, with
+  its presses to undo.
+- **Play** poses it as a puzzle, whose par is the fewest presses, however many you took. It keeps
+  its own unfinished game and best score, as a journey puzzle does. An entry that's all fish would
+  start out won, so it has no Play or link.
+- **Remove** asks first, and takes the entry's game and score with it. A tab that's playing it can
+  finish, even after a reload, and nothing is recorded.
+- An entry whose saved text is damaged isn't listed, and doesn't count toward the 30.
+
+### Links
+
+- **Copy link** gives an address that holds an entry's name, starting floor and target, and no
+  presses. With a name of plain letters, it adds at most 200 characters to the page's address.
+- It opens as a "Shared puzzle", which has no best score. One is kept, like one more size of open
+  sea, and its link or "Back to" under **Puzzles** resumes it. The link leaves the address bar once
+  it's followed, so a reload opens the game that you played or opened last.
+- A link is refused if it's cut short or unreadable, if its name breaks the rule above, if its floor
+  isn't 4 to 7 wide, 3 to 5 high and all fish, or if its target is all fish or can't be reached. The
+  page says so, opens your last game and changes nothing that's saved.
+- After an entry or a shared puzzle, "Next puzzle" opens **Puzzles**.
 
 ## The rules
 
@@ -51,7 +80,14 @@ These always hold too:
 - A game comes back with exactly the floor and the count that you left, so leaving never improves a
   score.
 - Nothing that you do in one journey puzzle, one size of open sea or free play changes the game
-  that's kept for another, in any tab.
+  that's kept for another, in any tab. But free play keeps one pattern, which gives way to the next
+  that's left.
+- Every puzzle from the album or from a link, however the link was altered, starts unwon and can be
+  won in its par and in no fewer.
+- An entry's name, colors and floors stay as you added them until you remove it, whatever you do in
+  any tab.
+- Playing an entry or a link never changes a score or a kept game of the journey, the open sea or
+  another entry, whatever its name.
 
 A dent in the rim is nobody's bump, so it can't be pressed. A floor that matches its target takes no
 more presses until you undo or restart. A double click is one press. A bump that a push is still
