@@ -23,6 +23,8 @@ pub fn matches(floor: Floor, target: Spread) -> Bool {
   of(floor) == target
 }
 
+pub fn is_all_fish(kinds: Spread) -> Bool { kinds.all(row => row.all(kind => kind == :fish)) }
+
 // Reads a word for each row, with each kind's letter, as in "BBc cFF".
 pub fn parse(letters: Str) -> Spread? {
   var rows: Spread = []
