@@ -35,3 +35,6 @@ h1, h2 { font-family: var(--font-heading); font-weight: 500; letter-spacing: 0; 
 .panel > header { display: flex; align-items: baseline; justify-content: space-between; }
 .panel h2 { margin: 0; font-size: 1.25rem; }
 .panel p { margin: 0; font-size: 0.8rem; }
+
+/* A name that a player gave may be one long word, or have spaces in a row. */
+.given-name { overflow-wrap: anywhere; white-space: pre-wrap; }

@@ -3,6 +3,7 @@ import widgets/shortcuts
 import widgets/tooltips
 import ./state/commands
 import ./state/dialogs
+import ./state/links
 import ./state/play
 import ./state/sound
 import ./views/board { Board }
@@ -24,6 +25,9 @@ view Page() {
     on.keydown={if @listener.press(event, commands.all) is some(command) { commands.run(command) }}
   >
     <Masthead/>
+    if links.was_refused {
+      <p class="alert warning" role="alert">"This link doesn't hold a puzzle."</p>
+    }
     <main>
       <div class="table">
         <Scoreboard/>

@@ -1,4 +1,5 @@
 // Ways to play the page, and to read back what it has drawn.
+import codec
 import test_tabs { BrowserTab, css, open_tab, wait }
 
 // The first letter of each tile's kind, in reading order.
@@ -45,4 +46,23 @@ pub fn open_puzzle(number: Int) -> BrowserTab {
 // An attribute of the one element that matches.
 pub fn attribute_of(tab: BrowserTab, selector: Str, name: Str) -> Text {
   tab.attribute(css(selector), name) else panic("an attribute is missing")
+}
+
+// The title and the count, as in "Crosscurrent 2".
+pub fn heading(tab: BrowserTab) -> Text { tab.texts(css(".title, .presses")).join(" ") }
+
+// The first letter of each of the target's kinds, in reading order.
+pub fn target_kinds(tab: BrowserTab) -> Text {
+  label = attribute_of(tab, ".target .mosaic", "aria-label")
+  label.words().list().map(word => word.first_bytes(1)).join("")
+}
+
+// Every key that the browser has saved, with its text.
+pub fn all_saved(tab: BrowserTab) -> List<(Text, Text?)> {
+  tab.stored_keys(:local).map(key => (key, tab.stored(:local, key)))
+}
+
+// The address of a puzzle on Crosscurrent's floor, with a target such as "cFFF-Bccc-cFFF".
+pub fn calm_link(name: Str, target: Str) -> Text {
+  "/#puzzle.{codec.base64_url(name)}.00000-00000-00000.0000-0000-0000-0000.{target}"
 }

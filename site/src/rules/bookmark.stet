@@ -30,6 +30,16 @@ pub fn Bookmark.is_lost_under(self, latest: Bookmark) -> Bool {
 
 pub fn Bookmark.game(self) -> Game { replayed(@chosen.puzzle().new_game(), @presses) }
 
+// The game with just the presses that count, unless they win it.
+pub fn Bookmark.unfinished(self) -> Bookmark? {
+  claim (result is none) == @game().is_won()
+  claim result is not some(back) or (back.chosen == @chosen and back.presses == @game().presses)
+
+  resumed = @game()
+  if resumed.is_won() { return none }
+  Bookmark { chosen: @chosen, presses: resumed.presses }
+}
+
 // Presses that the rules refuse are skipped.
 fn replayed(start: Game, presses: [Edge]) -> Game {
   claim identical(result, after(start, presses))

@@ -1,5 +1,6 @@
 // What the player has chosen to play. It's all that's needed to set the puzzle up again.
 import json { Json }
+import ./challenge { Challenge }
 import ./journey
 import ./open_sea { Depth }
 import ./puzzle { Puzzle }
@@ -8,7 +9,12 @@ const journey_length = journey.puzzles.size
 
 pub type Place = Int where 0 <= it < journey_length
 
-pub type Choice = journey(Place) | open_sea(depth: Depth, seed: Int) | free_play(seed: Int)
+pub type Choice =
+  | journey(Place)
+  | open_sea(depth: Depth, seed: Int)
+  | free_play(seed: Int)
+  | shared(Challenge)
+
 pub Choice is Json
 
 pub fn Choice.puzzle(self) -> Puzzle {
@@ -16,16 +22,18 @@ pub fn Choice.puzzle(self) -> Puzzle {
     :journey(place) => journey.puzzles[place]
     :open_sea(depth, seed) => open_sea.puzzle_in(depth, seed)
     :free_play(seed) => open_sea.free_play(seed)
+    :shared(made) => made.puzzle()
   }
 }
 
-// The journey leads out to the open sea, which has no end.
-pub fn Choice.next(self, seed: Int) -> Choice {
+// The journey leads out to the open sea, which has no end. Nothing follows a challenge.
+pub fn Choice.next(self, seed: Int) -> Choice? {
   match self {
     :journey(place) if place + 1 < journey_length => :journey(place + 1)
     :journey(_) => :open_sea(:reef, seed)
     :open_sea(depth, _) => :open_sea(depth, seed)
     :free_play(_) => :free_play(seed)
+    :shared(_) => none
   }
 }
 
@@ -34,6 +42,7 @@ pub fn Choice.caption(self) -> Text {
     :journey(place) => "Puzzle {place + 1} of {journey_length}"
     :open_sea(_, _) => "Open sea"
     :free_play(_) => "Free play"
+    :shared(_) => "Shared puzzle"
   }
 }
 

@@ -5,12 +5,14 @@ import ./choice { Choice, Place }
 import ./open_sea { Depth }
 
 // A berth keeps one game. There's one for each journey puzzle, and for each size of open sea.
+// A challenge's game is saved apart, since a tab that still runs an earlier version couldn't read a
+// shelf that had one, and would save over every game on it.
 pub type Berth = journey(Place) | open_sea(Depth)
 
 table berth_of(chosen: Choice) -> Berth? {
   :journey(place)     => some(:journey(place))
   :open_sea(depth, _) => some(:open_sea(depth))
-  :free_play(_)       => none
+  else                => none
 }
 
 // No two journey puzzles share a berth, nor do two sizes of open sea.
@@ -18,7 +20,7 @@ pub proof fn berths_are_apart(one: Choice, other: Choice) {
   claim (berth_of(one) is not none and berth_of(one) == berth_of(other)) == match one {
     :journey(_) => other == one
     :open_sea(depth, _) => other is :open_sea(other_depth, _) and other_depth == depth
-    :free_play(_) => false
+    else => false
   }
 }
 
@@ -40,6 +42,9 @@ pub fn Shelf.record(edit self, played: Bookmark) {
   claim every other: Berth {
     if berth_of(played.chosen) != other { @latest(other) == (old self).latest(other) }
   }
+
+  // Nor does a challenge, whatever its name or its floor.
+  claim played.chosen is :journey(_) | :open_sea(_, _) or identical(self, old self)
 
   berth = berth_of(played.chosen) else return
   match @games.find_where(saved => berth_of(saved.chosen) == berth) {
@@ -74,10 +79,9 @@ pub fn Shelf.kept(self, berth: Berth) -> Bookmark? {
       and back.chosen == left.chosen
       and back.presses == left.game().presses)
 
-  saved = try @latest(berth)
-  resumed = saved.game()
+  resumed = try (try @latest(berth)).unfinished()
 
   // An open-sea puzzle can't be found again, so it's worth keeping even at its start.
-  if resumed.is_won() or (resumed.presses.is_empty() and berth is :journey(_)) { return none }
-  Bookmark { chosen: saved.chosen, presses: resumed.presses }
+  if resumed.presses.is_empty() and berth is :journey(_) { return none }
+  resumed
 }

@@ -1,7 +1,7 @@
 // Leaving a game, and coming back to it.
 import random
 import test_tabs { BrowserTab, css, open_blank_tab, wait }
-import ../page_helpers { attribute_of, kinds, open_page, open_puzzle, pick_puzzle, push, text_of }
+import ../page_helpers { attribute_of, heading, kinds, open_page, open_puzzle, pick_puzzle, push, text_of }
 
 with test_tabs
 
@@ -18,8 +18,6 @@ fn in_progress(tab: BrowserTab) -> List<Text> {
   tab.click("Close")
   notes
 }
-
-fn heading(tab: BrowserTab) -> Text { tab.texts(css(".title, .presses")).join(" ") }
 
 test "two puzzles each keep their game, which the card and \"Next puzzle\" bring back" {
   tab = open_puzzle(2)

@@ -5,6 +5,7 @@ import ../rules/bookmark { Bookmark }
 import ../rules/choice { Choice }
 import ../rules/game { Game }
 import ../rules/grid { Edge }
+import ./dialogs
 import ./progress
 import ./sound
 
@@ -23,26 +24,37 @@ pub live shows_win = @current.is_won() and not @is_moving
 
 pub live bookmark = Bookmark { chosen: @chosen, presses: @current.presses }
 
-// A journey puzzle opens on its kept game, and anything else at its start.
 pub fn open(wanted: Choice) {
-  kept = if wanted is :journey(place) { progress.games.kept(:journey(place)) } else { none }
-  opening = kept else Bookmark { chosen: wanted }
+  opening = progress.opening(wanted)
 
   // Opening the game that's already on the floor doesn't throw its Undo and Redo away.
   if opening != @bookmark { reopen(opening) }
 }
 
 pub fn reopen(saved: Bookmark) {
+  lay_out(saved)
+  progress.set_bookmark(@bookmark)
+}
+
+// Goes to the game that a reload would open, and saves nothing.
+pub fn open_last() {
+  if progress.bookmark.chosen != @chosen or progress.bookmark.presses != @current.presses {
+    lay_out(copy progress.bookmark)
+  }
+}
+
+fn lay_out(saved: Bookmark) {
   @chosen = saved.chosen
   @posed = saved.chosen.puzzle()
   @current = @posed.new_game()
   @shown = relief.of(@current.floor)
   @history.clear()
   replay(saved.presses)
-  progress.set_bookmark(@bookmark)
 }
 
-pub fn open_next() { open(@chosen.next(new_seed())) }
+pub fn open_next() {
+  if @chosen.next(new_seed()) is some(next) { open(next) } else { dialogs.open(:puzzles) }
+}
 
 pub fn new_seed() -> Int { Random.below(1_000_000_000) }
 

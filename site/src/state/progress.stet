@@ -1,12 +1,14 @@
 // What the browser remembers between visits.
 import storage
 import ../rules/bookmark { Bookmark }
+import ../rules/choice { Choice }
 import ../rules/scores { Scores }
 import ../rules/shelf { Shelf }
 
 live saved_bookmark = storage.slot("bookmark", Bookmark {})
 live saved_pattern = storage.slot("pattern", Bookmark {})
 live saved_scores = storage.slot("scores", Scores {})
+live saved_shared = storage.slot("shared", Bookmark {})
 live saved_shelf = storage.slot("shelf", Shelf())
 
 pub live bookmark = @saved_bookmark.value
@@ -15,12 +17,30 @@ pub live best = @saved_scores.value.best
 // The free-play pattern that was left last.
 pub live left_pattern = @saved_pattern.found
 
+// The shared puzzle that was played last, until it's won.
+pub live shared_game = if @saved_shared.value.chosen is :shared(_) {
+  @saved_shared.value.unfinished()
+} else {
+  none
+}
+
 // An earlier version's game counts as kept even before the next save has put it on the shelf.
 pub live games = with_adopted(@saved_shelf.value, @bookmark)
 
 fn with_adopted(take saved: Shelf, last_played: Bookmark) -> Shelf {
   saved.adopt(last_played)
   saved
+}
+
+// A puzzle that can be asked for again opens on its kept game, and anything else at its start.
+pub fn opening(wanted: Choice) -> Bookmark {
+  kept = match wanted {
+    :journey(place) => @games.kept(:journey(place))
+    :shared(_) if @shared_game?.chosen == wanted => @shared_game
+    else => none
+  }
+
+  kept else Bookmark { chosen: wanted }
 }
 
 // Every tab saves through here, so the game that's replaced may be another tab's.
@@ -37,6 +57,13 @@ pub fn set_bookmark(latest: Bookmark, is_move: Bool = false) {
     it.adopt(replaced)
     if is_move { it.record(latest) }
   })
+
+  if is_move and latest.chosen is :shared(_) {
+    @saved_shared.set(latest)
+  } else if @saved_shared.has_failed {
+    // There may be room by now.
+    @saved_shared.change(_ => {})
+  }
 }
 
 pub fn record_win(title: Str, presses: Int) {

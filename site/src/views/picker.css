@@ -33,5 +33,6 @@
 .beyond { display: flex; flex-wrap: wrap; gap: 1rem 3rem; }
 section { flex: 1 1 18rem; }
 .ways-back:has(button) { margin-top: 0.5rem; }
+.shared button { height: auto; min-height: 2.25rem; max-width: 100%; padding-block: 0.35rem; }
 h3 { margin: 0; font-size: 1.2rem; font-weight: 500; }
 p { margin: 0 0 0.5rem; }

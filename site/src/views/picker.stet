@@ -56,6 +56,15 @@ pub view Picker(on.close) {
           }
         </div>
       </section>
+      if progress.shared_game is some(kept) and kept != play.bookmark {
+        <section class="shared">
+          <h3>"Shared puzzle"</h3>
+          <p class="muted">"One is kept, from its first press until it's won."</p>
+          <button on.click={go_back(kept)}>
+            <span class="given-name">"Back to {kept.chosen.puzzle().title}"</span>
+          </button>
+        </section>
+      }
     </div>
   </TitledDialog>
 }

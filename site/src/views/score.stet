@@ -8,7 +8,7 @@ pub view Scoreboard() {
   <header class="scoreboard">
     <div>
       <p class="eyebrow">{play.chosen.caption()}</p>
-      <h2 class="title">{play.posed.title}</h2>
+      <h2 class="title given-name">{play.posed.title}</h2>
     </div>
     <dl>
       <div><dt>"Presses"</dt><dd class="presses">{play.current.presses.size}</dd></div>

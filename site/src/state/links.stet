@@ -1,0 +1,35 @@
+// Links to puzzles, which may come as the page loads or while it's open.
+import router
+import ../rules/bookmark { Bookmark }
+import ../rules/link
+import ./dialogs
+import ./play
+import ./progress
+
+// The game that was opened in place of a link that held no puzzle, until the player goes on.
+var fallback: Bookmark? = none
+pub live was_refused = @fallback is not none
+
+task follow {
+  restart on router.fragment()
+
+  text = router.fragment()
+  if text.is_empty() { return }
+  dialogs.close()
+  if link.read(text) is some(sent) {
+    @fallback = none
+    play.reopen(progress.opening(:shared(sent)))
+  } else {
+    play.open_last()
+    @fallback = play.bookmark
+  }
+
+  // Otherwise a reload would follow the link again.
+  router.replace("/")
+}
+
+task forget_refusal {
+  run while @was_refused and @fallback != play.bookmark
+
+  @fallback = none
+}
