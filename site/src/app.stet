@@ -6,6 +6,7 @@ import ./state/dialogs
 import ./state/links
 import ./state/play
 import ./state/sound
+import ./views/album_dialog { AlbumDialog }
 import ./views/board { Board }
 import ./views/census { Census }
 import ./views/chart_panel { ChartPanel }
@@ -42,6 +43,7 @@ view Page() {
     </main>
     match dialogs.shown {
       some(:puzzles) => <Picker on.close={dialogs.close()}/>
+      some(:album) => <AlbumDialog on.close={dialogs.close()}/>
       some(:print) => <PrintDialog on.close={dialogs.close()}/>
       some(:help) => <Help on.close={dialogs.close()}/>
       none => {}
@@ -75,6 +77,7 @@ view Masthead() {
         <Icon name={icons.circle_question_mark}/>
       </button>
       <button on.click={dialogs.open(:puzzles)}><Icon name={icons.layout_grid}/>"Puzzles"</button>
+      <button on.click={dialogs.open(:album)}><Icon name={icons.book_image}/>"Album"</button>
     </div>
   </header>
 }

@@ -66,3 +66,30 @@ pub fn all_saved(tab: BrowserTab) -> List<(Text, Text?)> {
 pub fn calm_link(name: Str, target: Str) -> Text {
   "/#puzzle.{codec.base64_url(name)}.00000-00000-00000.0000-0000-0000-0000.{target}"
 }
+
+// Adds the game that's on the floor to the album, and returns what the dialog says.
+pub fn add_as(tab: BrowserTab, name: Str, colors: Str = "Delft") -> Text {
+  tab.click("Save")
+  tab.click(colors)
+  tab.type("Name", name)
+  tab.click("Add to album")
+  outcome = text_of(tab, ".outcome")
+  tab.click("Close")
+  outcome
+}
+
+// Leaves the tab on Crosscurrent, with the three presses that made Harbor.
+pub fn open_with_harbor() -> BrowserTab {
+  tab = open_puzzle(2)
+  push(tab, ["Nose in row 2, column 3", "Nose in row 2, column 1", "Fin in row 3, column 1"])
+  expect add_as(tab, "  Harbor ") == "Added “Harbor” to your album."
+  tab
+}
+
+// The text of each match in the album, which is closed again.
+pub fn in_album(tab: BrowserTab, selector: Str = ".entry h3") -> List<Text> {
+  tab.click("Album")
+  found = tab.texts(css(selector))
+  tab.click("Close")
+  found
+}

@@ -1,5 +1,6 @@
 // The colors that the floor is printed in.
 import colors { Color }
+import json { Json }
 import ../rules/chart { Kind }
 import ../rules/grid { Tile }
 
@@ -61,6 +62,8 @@ pub table Scheme | title: Str {
   delft          | "Delft"
   dusk           | "Dusk"
 }
+
+pub Scheme is Json
 
 pub fn Scheme.inks(self) -> Inks {
   match self {

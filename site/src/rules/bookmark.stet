@@ -41,7 +41,7 @@ pub fn Bookmark.unfinished(self) -> Bookmark? {
 }
 
 // Presses that the rules refuse are skipped.
-fn replayed(start: Game, presses: [Edge]) -> Game {
+pub fn replayed(start: Game, presses: [Edge]) -> Game {
   claim identical(result, after(start, presses))
 
   // Whatever was tried, the presses that were counted lead to the same floor and the same count.

@@ -30,6 +30,8 @@ pub type Grid<T> { rows: List<List<T>>, columns: List<List<T>> }
   claim every row in @rows { row.size == @columns.size + 1 }
   claim every column in @columns { column.size == @rows.size + 1 }
 
+pub Grid<T: Json> is Json
+
 // Returns none unless every lane has one more edge than it has tiles.
 pub fn Grid.of<T>(take rows: List<List<T>>, take columns: List<List<T>>) -> Grid<T>? {
   if rows.any(row => row.size != columns.size + 1) { return none }

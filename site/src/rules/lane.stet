@@ -1,9 +1,11 @@
 // A lane is the edges that one push can travel through: those across a row, from left to right, or
 // those across a column, from bottom to top. The tile at position i lies between edges i and i + 1.
+import json { Json }
 
 // An edge that bends to the sea bulges left or down, toward the start of its lane. One that bends
 // to the sky bulges right or up.
 pub type Bend = sea | sky
+pub Bend is Json
 
 pub fn Bend.opposite(self) -> Bend {
   if self == :sea { :sky } else { :sea }

@@ -1,4 +1,3 @@
-import ./floor
 import ./helpers { expect_fair, spread_of }
 import ./journey
 import ./name { Name }

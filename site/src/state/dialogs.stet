@@ -1,6 +1,6 @@
 // Which dialog is open.
 
-pub type Dialog = puzzles | print | help
+pub type Dialog = puzzles | album | print | help
 
 pub var shown: Dialog? = none
 

@@ -1,7 +1,9 @@
 // Leaving a game, and coming back to it.
 import random
 import test_tabs { BrowserTab, css, open_blank_tab, wait }
-import ../page_helpers { attribute_of, heading, kinds, open_page, open_puzzle, pick_puzzle, push, text_of }
+import ../page_helpers {
+  attribute_of, heading, kinds, open_page, open_puzzle, pick_puzzle, push, text_of,
+}
 
 with test_tabs
 

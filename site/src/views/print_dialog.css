@@ -1,5 +1,9 @@
-.print { margin: 0 0 1rem; padding: 3.5% 3.5% 2.5%; background: #fbf6ea; }
-.print svg { display: block; width: 100%; max-height: max(10rem, 100dvh - 20rem); padding: 2%; }
+.print {
+  --picture-height: max(10rem, 100dvh - 28rem);
+  margin: 0 0 1rem;
+  padding: 3.5% 3.5% 2.5%;
+  background: #fbf6ea;
+}
 
 figcaption {
   display: flex;

@@ -1,13 +1,12 @@
-// The dialog that saves the floor as a picture.
+// The dialog that saves the floor as a picture, or in the album.
 import browser
 import icons { Icon }
-import ../art/figure
 import ../art/inks { Inks, Scheme }
-import ../art/outline
 import ../art/print { Caption }
 import ../rules/floor { Floor }
 import ../state/play
-import ./creature { Creature }
+import ./add_form { AddForm }
+import ./picture { Picture }
 import ./titled_dialog { TitledDialog }
 
 // The choice of colors lasts from one print to the next.
@@ -28,27 +27,14 @@ pub view PrintDialog(on.close) {
         <Icon name={icons.download}/>"Save SVG"
       </button>
     </div>
+    <AddForm scheme={@scheme}/>
   </TitledDialog>
 }
 
 view Preview(ground: Floor, palette: Inks, words: Caption) {
-  live wash = palette.backdrop
-
   <figure class="print" style.color={palette.line}>
-    <svg
-      viewBox={outline.view_box(ground.width(), ground.height())}
-      style.background="linear-gradient({@wash.sky}, {@wash.horizon} 45%, {@wash.sea})"
-      role="img"
-      aria-label="Your pattern"
-    >
-      for i, tile in ground.tiles() key i {
-        corner = outline.corner(tile)
-        <g transform="translate({corner.x} {corner.y})">
-          <Creature pose={figure.resting_pose(ground.sides(tile))} palette={palette.on(tile)}/>
-        </g>
-      }
-    </svg>
-    <figcaption><em>{words.title}</em> <span>{words.detail}</span></figcaption>
+    <Picture ground={ground} palette={palette} label="Your pattern"/>
+    <figcaption><em class="given-name">{words.title}</em> <span>{words.detail}</span></figcaption>
   </figure>
 }
 

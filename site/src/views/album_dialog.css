@@ -1,0 +1,23 @@
+ul {
+  display: grid;
+  grid-template-columns: repeat(auto-fill, minmax(min(14rem, 100%), 1fr));
+  gap: 0.6rem;
+  margin: 0;
+  padding: 0;
+  list-style: none;
+}
+
+.entry {
+  --picture-height: 11rem;
+  display: grid;
+  grid-template-columns: minmax(0, 1fr);
+  align-content: start;
+  gap: 0.5rem;
+  margin: 0;
+  padding: 0.7rem;
+  border-radius: 12px;
+  background: var(--background);
+}
+
+h3 { margin: 0; font: 500 1.1rem / 1.25 var(--font-heading); }
+p { margin: 0; }
