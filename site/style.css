@@ -38,3 +38,4 @@ h1, h2 { font-family: var(--font-heading); font-weight: 500; letter-spacing: 0; 
 
 /* A name that a player gave may be one long word, or have spaces in a row. */
 .given-name { overflow-wrap: anywhere; white-space: pre-wrap; }
+dialog.confirm { overflow-wrap: anywhere; }

@@ -1,6 +1,8 @@
 import icons { Icon }
+import widgets/dialog
 import widgets/shortcuts
 import widgets/tooltips
+import ./state/album
 import ./state/commands
 import ./state/dialogs
 import ./state/links
@@ -17,6 +19,9 @@ import ./views/print_dialog { PrintDialog }
 import ./views/score { Scoreboard }
 import ./views/target { Target }
 import ./views/toolbar { Toolbar }
+
+// No entry is removed without a yes.
+claim before album.remove(_) { dialog.confirm returned true }
 
 view Page() {
   var listener = shortcuts.Listener()
@@ -48,6 +53,7 @@ view Page() {
       some(:help) => <Help on.close={dialogs.close()}/>
       none => {}
     }
+    <dialog.ConfirmDialog/>
     <tooltips.Tooltips/>
   </div>
 }

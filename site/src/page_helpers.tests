@@ -1,6 +1,6 @@
 // Ways to play the page, and to read back what it has drawn.
 import codec
-import test_tabs { BrowserTab, css, open_tab, wait }
+import test_tabs { BrowserTab, css, in_row, open_tab, wait }
 
 // The first letter of each tile's kind, in reading order.
 pub fn kinds(tab: BrowserTab) -> Text {
@@ -92,4 +92,16 @@ pub fn in_album(tab: BrowserTab, selector: Str = ".entry h3") -> List<Text> {
   found = tab.texts(css(selector))
   tab.click("Close")
   found
+}
+
+// Opens the album, and clicks one of an entry's buttons.
+pub fn choose(tab: BrowserTab, name: Str, label: Str) {
+  tab.click("Album")
+  tab.click(in_row(name, label))
+}
+
+// The album stays open.
+pub fn remove_entry(tab: BrowserTab, name: Str, answer: Str = "Remove") {
+  choose(tab, name, "Remove")
+  tab.click(css(".confirm button", text: answer))
 }

@@ -1,5 +1,6 @@
 // A floor as an SVG file, with a paper border and a caption.
 import markup
+import unicode
 import ../rules/floor { Floor }
 import ../rules/grid { Tile }
 import ./figure { Mark }
@@ -9,8 +10,20 @@ import ./outline { margin, tile_height, tile_width }
 const border = 30.0
 const breathing_room = 16.0
 const caption_height = 34.0
+const title_size = 20.0
+
+// No font is at hand to measure with, so these allow for the longest detail, and for a title whose
+// every character is as wide as an emoji, in ems.
+const detail_width = 220.0
+const widest_character = 1.25
 
 pub data Caption { title: Text, detail: Text }
+
+pub fn caption_for(title: Str, presses: Int, is_won: Bool = false) -> Caption {
+  count = presses.with_noun("press", "presses")
+  detail = if is_won { "matched in {count}" } else { "after {count}" }
+  Caption { title, detail: "Fish Into Birds, {detail}" }
+}
 
 pub fn svg(ground: Floor, palette: Inks, caption: Caption) -> Text {
   (inset_x, inset_y) = (margin.x + breathing_room, margin.y + breathing_room)
@@ -18,6 +31,17 @@ pub fn svg(ground: Floor, palette: Inks, caption: Caption) -> Text {
   plate_height = F64(ground.height()) * tile_height + 2.0 * inset_y
   (width, height) = (plate_width + 2.0 * border, plate_height + 2.0 * border + caption_height)
   baseline = height - border + 4.0
+
+  // A long title gets a line of its own, and shrinks to fit that.
+  title_ems = F64(max(1, unicode.grapheme_count(caption.title))) * widest_character
+  is_crowded = title_ems * title_size > plate_width - detail_width
+  (title_y, detail_y) = if is_crowded {
+    (baseline - 12.0, baseline + 8.0)
+  } else {
+    (baseline, baseline)
+  }
+
+  font_size = min(title_size, plate_width / title_ems)
   creatures = ground.tiles().map(tile => creature(ground, tile, palette.on(tile)))
 
   sheet: Html = """
@@ -34,13 +58,14 @@ pub fn svg(ground: Floor, palette: Inks, caption: Caption) -> Text {
       <g transform="translate({border + inset_x} {border + inset_y})"
           stroke-linecap="round" stroke-linejoin="round">{creatures}</g>
       <g font-family="Georgia, serif" fill="{palette.line}">
-        <text x="{border}" y="{baseline}" font-size="20" font-style="italic">{caption.title}</text>
-        <text x="{width - border}" y="{baseline}" font-size="12"
+        <text x="{border}" y="{title_y}" font-size="{font_size}"
+            font-style="italic">{caption.title}</text>
+        <text x="{width - border}" y="{detail_y}" font-size="12"
             text-anchor="end">{caption.detail}</text>
       </g>
     </svg>
     """
-  sheet.text()
+  sheet.xml()
 }
 
 fn creature(ground: Floor, tile: Tile, palette: Inks) -> Html {

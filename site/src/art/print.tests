@@ -56,6 +56,18 @@ test "the sheet holds the whole floor in the middle of its plate, and the captio
   }
 }
 
+test "the longest name gets a line of its own, which it fits" {
+  tags = tags_of(svg(floor.calm(4, 3), inks.tide, Caption { ..words, title: "W".repeat(40) }))
+  [title, detail] = tags.filter(tag => tag.name == "text") else panic("there should be two")
+  expect [title, detail].map(it => (number(it, "y"), number(it, "font-size")))
+    == [(460.0, 12.4), (480.0, 12.0)]
+}
+
+test "no name can break the file" {
+  file = svg(floor.calm(4, 3), inks.tide, Caption { ..words, title: "<b> & \u{1}\u{ffff}é" })
+  expect file.contains(">&lt;b&gt; &amp; \u{fffd}\u{fffd}é<")
+}
+
 // A viewer follows an id to the first element that has it.
 test "each creature's markings are cut off at its own outline" {
   (columns, rows) = sizes[each(0..sizes.size)]

@@ -33,3 +33,5 @@ pub fn add(typed_name: Str, scheme: Scheme, start: School, presses: [Edge]) -> E
 
   added
 }
+
+pub fn remove(id: Str) { _ = Storage.set(:local, entry_key(id), none) }

@@ -5,6 +5,7 @@ ul {
   margin: 0;
   padding: 0;
   list-style: none;
+  outline: none;
 }
 
 .entry {
@@ -21,3 +22,4 @@ ul {
 
 h3 { margin: 0; font: 500 1.1rem / 1.25 var(--font-heading); }
 p { margin: 0; }
+.actions { --gap: 0.35rem; }

@@ -1,14 +1,28 @@
 // The dialog that shows the album.
 import storage
+import widgets/dialog
+import ../art/print
 import ../rules/chart { Kind }
 import ../rules/entry { Entry }
 import ../state/album
 import ./picture { Picture }
+import ./print_dialog
 import ./titled_dialog { TitledDialog }
 
 pub view AlbumDialog(on.close) {
   var entries = album.entries()
   live other_tabs = storage.watch(album.entry_prefix, on.outside_change: @entries = album.entries())
+
+  action ask_to_remove(listed: Entry) {
+    skip if running
+
+    detail = "Its unfinished game and its best score go with it."
+    question = "Remove “{listed.name}”?"
+    if await dialog.confirm(question, detail: detail, accept: "Remove", is_destructive: true) {
+      album.remove(listed.id)
+      @entries = album.entries()
+    }
+  }
 
   <TitledDialog title="Album" on.close={on.close()}>
     <p class="muted tally">
@@ -18,15 +32,25 @@ pub view AlbumDialog(on.close) {
         "{@entries.size} of {entry.most_entries} patterns"
       }
     </p>
-    <ul>
-      for listed in @entries { <Card listed={listed}/> }
+    <ul tabindex="-1">
+      for listed in @entries {
+        <Card listed={listed} on.remove={ask_to_remove(listed)}/>
+      }
     </ul>
   </TitledDialog>
 }
 
-view Card(listed: Entry) {
+view Card(listed: Entry, on.remove) {
   live finish = listed.finish()
   live census = Kind.all.map(kind => chart.count(@finish, kind).with_noun(kind.noun, kind.plural))
+
+  fn save_print() {
+    print_dialog.download(
+      @finish,
+      listed.scheme,
+      print.caption_for(listed.name, listed.presses.size),
+    )
+  }
 
   <li class="entry">
     <h3 class="given-name">{listed.name}</h3>
@@ -35,5 +59,9 @@ view Card(listed: Entry) {
       palette={listed.scheme.inks()}
       label="{@census.join(", ")}, in {listed.scheme.title}"
     />
+    <div class="row actions" role="group" aria-label={listed.name}>
+      <button class="small" on.click={save_print()}>"Print"</button>
+      <button class="small ghost" on.click={on.remove()}>"Remove"</button>
+    </div>
   </li>
 }

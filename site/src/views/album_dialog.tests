@@ -1,8 +1,10 @@
+import json
 import test_tabs { BrowserTab, css }
 import ../page_helpers {
-  add_as, all_saved, attribute_of, in_album, open_page, open_puzzle, open_with_harbor, push,
-  text_of,
+  add_as, choose, remove_entry, attribute_of, in_album, open_page, open_puzzle, open_with_harbor,
+  push, text_of,
 }
+import ../rules/floor
 
 with test_tabs
 
@@ -75,4 +77,70 @@ test "one damaged entry loses no other, and isn't saved over" {
   tab.click("Undo")
   _ = add_as(tab, "Half")
   expect in_album(tab) == ["Half", "Row"] and tab.stored(:local, key) == damaged
+}
+
+test "an entry's print has its own name, colors and floor" {
+  tab = open_with_harbor()
+  shapes = List.filled_by(12, i => attribute_of(tab, ".tile:nth-child({i + 1}) .body", "d"))
+  push(tab, ["Undo", "Save", "Tide", "Close"])
+  choose(tab, "Harbor", "Print")
+  [file] = tab.downloads() else panic("there should be one download")
+  saved = file.text()
+  expect file.name == "harbor.svg" and saved.contains(">Harbor<") and saved.contains("3 presses<")
+  expect saved.contains("#2c56b0") and not saved.contains("#2f9bae")
+  creatures = saved.split_text(`<g transform="`).list()[2..]
+  expect creatures.size == 12
+  for i, creature in creatures { expect creature.contains(shapes[i]) }
+}
+
+// Adds copies of the one entry, as if each had come from another game.
+fn fill_album(tab: BrowserTab, copies: Int) {
+  [key] = tab.stored_keys(:local).filter(key => key.starts_with("album/")) else panic("no entry")
+  first = json.decode<Entry>(tab.stored(:local, key) else "")
+  edges = first.start.edges().filter(edge => floor.is_bump(first.start, edge))
+  for i in 0..copies {
+    other = Entry { ..first, id: "{i}", number: i + 2, name: "No. {i}", presses: [edges[i]] }
+    tab.store(:local, "album/{i}", json.encode(other))
+  }
+}
+
+test "a full album fits a phone, and refuses more until an entry is removed" {
+  set_time_limit(2m)
+  tab = open_page()
+  tab.resize(360, 740)
+  push(tab, ["Puzzles", "New school"])
+  for edge in ["row-1-1", "column-2-1"] { tab.press_in(css("#edge-{edge}"), "enter") }
+  widest = "W".repeat(40)
+  _ = add_as(tab, widest)
+  fill_album(tab, 29)
+  push(tab, ["Save", "Add to album"])
+  expect text_of(tab, ".outcome").contains(widest)
+  expect not tab.overflows_horizontally(css("html, dialog"))
+  tab.click("Close")
+  tab.press_in(css("#edge-row-3-2"), "enter")
+  expect add_as(tab, "Last") == "Your album is full, at 30. Remove an entry to make room."
+
+  choose(tab, widest, "Remove")
+  names = tab.texts(css(".entry h3"))
+  expect names.size == 30 and not tab.overflows_horizontally(css("html, dialog, .entry"))
+  tab.click("Cancel")
+  expect tab.texts(css(".entry h3")) == names
+  tab.click("Close")
+  remove_entry(tab, widest)
+  expect tab.texts(css(".entry h3")) == names[..29]
+  tab.click("Close")
+  _ = add_as(tab, "Last")
+  tab.reload()
+  expect in_album(tab) == ["Last"] + names[..29]
+}
+
+test "removing an entry leaves another of the same name" {
+  tab = open_with_harbor()
+  tab.click("Undo")
+  _ = add_as(tab, "Harbor", colors: "Dusk")
+  tab.click("Album")
+  tab.click(css(".entry:last-child button", text: "Remove"))
+  tab.click(css(".confirm button", text: "Remove"))
+  expect attribute_of(tab, ".entry > svg", "aria-label")
+    == "8 fish, 4 changelings, 0 birds, in Dusk"
 }

@@ -23,7 +23,7 @@ pub view PrintDialog(on.close) {
           </button>
         }
       </div>
-      <button class="primary" autofocus on.click={download()}>
+      <button class="primary" autofocus on.click={download(play.current.floor, @scheme, caption())}>
         <Icon name={icons.download}/>"Save SVG"
       </button>
     </div>
@@ -39,13 +39,11 @@ view Preview(ground: Floor, palette: Inks, words: Caption) {
 }
 
 fn caption() -> Caption {
-  presses = play.current.presses.size.with_noun("press", "presses")
-  detail = if play.current.is_won() { "matched in {presses}" } else { "after {presses}" }
-  Caption { title: play.posed.title, detail: "Fish Into Birds, {detail}" }
+  print.caption_for(play.posed.title, play.current.presses.size, is_won: play.current.is_won())
 }
 
-fn download() {
-  drawing = print.svg(play.current.floor, @scheme.inks(), caption())
-  name = play.posed.title.lower_ascii().replace(" ", "-")
+pub fn download(ground: Floor, colors: Scheme, words: Caption) {
+  drawing = print.svg(ground, colors.inks(), words)
+  name = words.title.lower_ascii().replace(" ", "-")
   Files.download(File([drawing], "{name}.svg", type: "image/svg+xml"))
 }
