@@ -34,6 +34,9 @@ view Page() {
     if links.was_refused {
       <p class="alert warning" role="alert">"This link doesn't hold a puzzle."</p>
     }
+    if album.has_failed {
+      <p class="alert warning" role="alert">"This browser couldn't save your album game."</p>
+    }
     <main>
       <div class="table">
         <Scoreboard/>

@@ -14,6 +14,8 @@ pub type Choice =
   | open_sea(depth: Depth, seed: Int)
   | free_play(seed: Int)
   | shared(Challenge)
+  // This has the whole puzzle, so that it can be finished after its entry has been removed.
+  | entry(id: Text, made: Challenge)
 
 pub Choice is Json
 
@@ -22,7 +24,7 @@ pub fn Choice.puzzle(self) -> Puzzle {
     :journey(place) => journey.puzzles[place]
     :open_sea(depth, seed) => open_sea.puzzle_in(depth, seed)
     :free_play(seed) => open_sea.free_play(seed)
-    :shared(made) => made.puzzle()
+    :shared(made) | :entry(_, made) => made.puzzle()
   }
 }
 
@@ -33,7 +35,7 @@ pub fn Choice.next(self, seed: Int) -> Choice? {
     :journey(_) => :open_sea(:reef, seed)
     :open_sea(depth, _) => :open_sea(depth, seed)
     :free_play(_) => :free_play(seed)
-    :shared(_) => none
+    :shared(_) | :entry(_, _) => none
   }
 }
 
@@ -43,6 +45,7 @@ pub fn Choice.caption(self) -> Text {
     :open_sea(_, _) => "Open sea"
     :free_play(_) => "Free play"
     :shared(_) => "Shared puzzle"
+    :entry(_, _) => "From your album"
   }
 }
 

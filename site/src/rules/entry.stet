@@ -2,11 +2,12 @@
 import json { Json }
 import ../art/inks { Scheme }
 import ./bookmark
-import ./challenge { School }
+import ./challenge { Challenge, School }
 import ./floor { Floor }
 import ./game { Game }
 import ./grid { Edge }
 import ./name { Name }
+import ./spread
 
 pub const most_entries = 30
 
@@ -25,6 +26,17 @@ pub Entry is Json { is_saved = true }
 fn shaped(start: Floor, presses: [Edge]) -> Game { bookmark.replayed(Game(start, none), presses) }
 
 pub fn Entry.finish(self) -> Floor { shaped(@start, @presses).floor }
+
+// One that's all fish has none, since it would start out won.
+pub fn Entry.challenge(self) -> Challenge? {
+  claim (result is none) == spread.is_all_fish(spread.of(@finish()))
+  claim result is not some(made)
+    or (made.name == @name and made.start == @start and spread.matches(@finish(), made.target))
+
+  target = spread.of(@finish())
+  if spread.is_all_fish(target) { return none }
+  challenge.of(@name, @start, target) else panic("its own presses led to this target")
+}
 
 pub type Refusal = no_press | bad_name | repeats(Name) | full
 

@@ -1,5 +1,7 @@
-import ./helpers { in_column, in_row }
+import ./chart
+import ./helpers { expect_fair, in_column, in_row }
 import ./journey
+import ./open_sea
 
 const harbor = [in_row(1, 2), in_row(1, 0), in_column(0, 0)]
 
@@ -29,4 +31,17 @@ test "a saved entry is damaged if the rules refuse any part of it" {
   expect json.try_decode<Entry>(saved) == add([], "Harbor", harbor)
   (part, damage) = each(("Harbor", ""), ("delft", "teal"), ("sea", "sky"), (`"at":2`, `"at":9`))
   expect json.try_decode<Entry>(saved.replace(part, damage)) is none
+}
+
+test "any presses make a fair puzzle, unless they leave all fish" (seed: u16, picks: List<u8>) {
+  posed = if seed % 2 == 0 { open_sea.free_play(seed) } else { journey.puzzles[seed % 15] }
+  edges = posed.start.edges()
+  played = shaped(posed.start, picks.map(pick => edges[pick % edges.size]))
+  if played.presses.is_empty() { return }
+  made = for_game([], "id", "Any", :tide, posed.start, played.presses).challenge()
+  expect (made is none) == (chart.count(played.floor, :fish) == played.floor.tiles().size)
+  if made is some(fair) {
+    expect 1 <= fair.par <= played.presses.size
+    expect_fair(fair.puzzle())
+  }
 }

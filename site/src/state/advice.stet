@@ -1,7 +1,6 @@
 // What the solver can tell the player about the game as it stands.
 import ../rules/game { Game }
 import ../rules/grid { Edge }
-import ../rules/journey
 import ../rules/solver
 import ./play
 
@@ -10,7 +9,7 @@ var hinted_position: Game? = none
 pub live was_asked = @hinted_position == play.current
 
 // The very first press is given away, to show a newcomer what a bump is.
-live is_first_press = play.current == journey.puzzles[0].new_game()
+live is_first_press = play.chosen == :journey(0) and play.current.presses.is_empty()
 
 pub live solution = solve(play.current)
 

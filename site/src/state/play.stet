@@ -5,6 +5,7 @@ import ../rules/bookmark { Bookmark }
 import ../rules/choice { Choice }
 import ../rules/game { Game }
 import ../rules/grid { Edge }
+import ./album
 import ./dialogs
 import ./progress
 import ./sound
@@ -92,6 +93,7 @@ pub fn start_over() {
 
 fn save() {
   progress.set_bookmark(@bookmark, is_move: true)
+  if @chosen is :entry(id, _) { album.record(id, @current) }
   if @chosen is :journey(_) and @current.is_won() {
     progress.record_win(@posed.title, @current.presses.size)
   }

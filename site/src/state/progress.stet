@@ -4,6 +4,7 @@ import ../rules/bookmark { Bookmark }
 import ../rules/choice { Choice }
 import ../rules/scores { Scores }
 import ../rules/shelf { Shelf }
+import ./album
 
 live saved_bookmark = storage.slot("bookmark", Bookmark {})
 live saved_pattern = storage.slot("pattern", Bookmark {})
@@ -37,6 +38,7 @@ pub fn opening(wanted: Choice) -> Bookmark {
   kept = match wanted {
     :journey(place) => @games.kept(:journey(place))
     :shared(_) if @shared_game?.chosen == wanted => @shared_game
+    :entry(id, _) => album.standing_of(id).kept(wanted)
     else => none
   }
 
@@ -64,6 +66,8 @@ pub fn set_bookmark(latest: Bookmark, is_move: Bool = false) {
     // There may be room by now.
     @saved_shared.change(_ => {})
   }
+
+  album.save_held()
 }
 
 pub fn record_win(title: Str, presses: Int) {

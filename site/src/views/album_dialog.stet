@@ -3,10 +3,13 @@ import storage
 import widgets/dialog
 import ../art/print
 import ../rules/chart { Kind }
+import ../rules/choice { Choice }
 import ../rules/entry { Entry }
 import ../state/album
+import ../state/play
 import ./picture { Picture }
 import ./print_dialog
+import ./record { Record }
 import ./titled_dialog { TitledDialog }
 
 pub view AlbumDialog(on.close) {
@@ -34,13 +37,20 @@ pub view AlbumDialog(on.close) {
     </p>
     <ul tabindex="-1">
       for listed in @entries {
-        <Card listed={listed} on.remove={ask_to_remove(listed)}/>
+        <Card listed={listed} on.leave={on.close()} on.remove={ask_to_remove(listed)}/>
       }
     </ul>
   </TitledDialog>
 }
 
-view Card(listed: Entry, on.remove) {
+view Card(listed: Entry, on.leave, on.remove) {
+  var standing = album.standing_of(listed.id)
+  live other_tabs = storage.watch(
+    album.standing_key(listed.id),
+    on.outside_change: @standing = album.standing_of(listed.id),
+  )
+
+  live challenge = listed.challenge()
   live finish = listed.finish()
   live census = Kind.all.map(kind => chart.count(@finish, kind).with_noun(kind.noun, kind.plural))
 
@@ -52,6 +62,11 @@ view Card(listed: Entry, on.remove) {
     )
   }
 
+  fn pose(chosen: Choice) {
+    play.open(chosen)
+    on.leave()
+  }
+
   <li class="entry">
     <h3 class="given-name">{listed.name}</h3>
     <Picture
@@ -59,7 +74,17 @@ view Card(listed: Entry, on.remove) {
       palette={listed.scheme.inks()}
       label="{@census.join(", ")}, in {listed.scheme.title}"
     />
+    if @challenge is some(made) {
+      <div class="row standing">
+        <Record par={made.par} best={@standing.best} kept={@standing.kept(:entry(listed.id, made))}/>
+      </div>
+    } else {
+      <p class="muted standing">"It's all fish, so there's no puzzle to play or send."</p>
+    }
     <div class="row actions" role="group" aria-label={listed.name}>
+      if @challenge is some(made) {
+        <button class="small primary" on.click={pose(:entry(listed.id, made))}>"Play"</button>
+      }
       <button class="small" on.click={save_print()}>"Print"</button>
       <button class="small ghost" on.click={on.remove()}>"Remove"</button>
     </div>

@@ -20,16 +20,6 @@
 .puzzle[aria-current="true"] { box-shadow: inset 0 0 0 2px var(--gold); }
 .name { font-size: 0.8rem; }
 
-.record {
-  display: flex;
-  align-items: center;
-  gap: 0.4rem;
-  color: var(--muted-foreground);
-  font-size: 0.75rem;
-}
-
-.unfinished { color: var(--gold); font-size: 0.75rem; text-align: center; white-space: normal; }
-
 .beyond { display: flex; flex-wrap: wrap; gap: 1rem 3rem; }
 section { flex: 1 1 18rem; }
 .ways-back:has(button) { margin-top: 0.5rem; }

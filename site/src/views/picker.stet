@@ -1,12 +1,11 @@
 // The dialog in which the player chooses what to play.
 import ../rules/bookmark { Bookmark }
 import ../rules/choice { Choice, Place }
-import ../rules/game
 import ../rules/journey
 import ../rules/open_sea { Depth }
 import ../state/play
 import ../state/progress
-import ./score { StarRow }
+import ./record { Record }
 import ./target { Mosaic }
 import ./titled_dialog { TitledDialog }
 
@@ -77,19 +76,10 @@ view Card(place: Place, on.pick) {
   <button class="plain puzzle" aria-current={play.chosen == :journey(place)} on.click={on.pick()}>
     <span aria-hidden="true"><Mosaic target={goal.target}/></span>
     <span class="name">"{place + 1}. {@posed.title}"</span>
-    <span class="record">
-      if progress.best.get(@posed.title) is some(presses) {
-        <StarRow earned={game.stars(presses, goal.par)}/>
-        <span class="best">"{presses} / par {goal.par}"</span>
-      } else {
-        <StarRow earned={0}/>
-        <span>"par {goal.par}"</span>
-      }
-    </span>
-    if progress.games.kept(:journey(place)) is some(kept) {
-      <span class="unfinished">
-        "In progress: {kept.presses.size.with_noun("press", "presses")}"
-      </span>
-    }
+    <Record
+      par={goal.par}
+      best={progress.best.get(@posed.title)}
+      kept={progress.games.kept(:journey(place))}
+    />
   </button>
 }

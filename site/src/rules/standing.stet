@@ -1,0 +1,33 @@
+// How the player is doing on one entry's puzzle.
+import json { Json }
+import ./bookmark { Bookmark }
+import ./choice { Choice }
+import ./game { Game }
+import ./grid { Edge }
+
+// `presses` is the game that was played last, finished or not.
+pub data Standing { presses: List<Edge> = [], best: Int? = none }
+pub Standing is Json { is_saved = true }
+
+// This is for a game that has just had a press, an Undo, a Redo or a Restart.
+pub fn Standing.record(edit self, played: Game) {
+  spec count = played.presses.size
+  claim @presses == played.presses
+  claim if played.is_won() { @best == min(count, old @best else count) } else { @best == old @best }
+
+  // Playing again never costs the player the score that they had.
+  claim if old @best is some(before) { @best is some(after) and after <= before }
+
+  @presses = played.presses
+  if played.is_won() { @best = min(@presses.size, @best else @presses.size) }
+}
+
+// As on the journey, a game is kept if it has a press and isn't won.
+pub fn Standing.kept(self, chosen: Choice) -> Bookmark? {
+  spec left = Bookmark { chosen, presses: @presses }.game()
+  claim (result is not none) == (not left.is_won() and left.presses.size >= 1)
+  claim result is not some(back) or (back.chosen == chosen and back.presses == left.presses)
+
+  resumed = try Bookmark { chosen, presses: @presses }.unfinished()
+  if resumed.presses.is_empty() { none } else { resumed }
+}
