@@ -1,6 +1,8 @@
 // Links to puzzles, which may come as the page loads or while it's open.
+import browser
 import router
 import ../rules/bookmark { Bookmark }
+import ../rules/challenge { Challenge }
 import ../rules/link
 import ./dialogs
 import ./play
@@ -9,6 +11,8 @@ import ./progress
 // The game that was opened in place of a link that held no puzzle, until the player goes on.
 var fallback: Bookmark? = none
 pub live was_refused = @fallback is not none
+
+pub fn address_of(sent: Challenge) -> Text { "{window.origin}/#{link.write(sent)}" }
 
 task follow {
   restart on router.fragment()

@@ -1,8 +1,8 @@
 import codec
 import test_tabs { BrowserTab, css, open_tab, role, wait }
 import ../page_helpers {
-  all_saved, calm_link, heading, kinds, open_page, open_puzzle, pick_puzzle, push, target_kinds,
-  text_of,
+  add_as, all_saved, choose, in_album, calm_link, heading, kinds, open_page, open_puzzle,
+  pick_puzzle, push, target_kinds, text_of,
 }
 
 with test_tabs
@@ -28,6 +28,17 @@ fn way_back(tab: BrowserTab) -> Text {
   labels.join("")
 }
 
+test "Copy link copies an entry's link and shows it, and it holds no presses" {
+  tab = open_puzzle(3)
+  if each(false, true) { push(tab, ["Nose in row 2, column 4"]) }
+  push(tab, ["Nose in row 2, column 2"])
+  _ = add_as(tab, ebb_name)
+  choose(tab, ebb_name, "Copy link")
+  copied = tab.copied() else panic("nothing was copied")
+  expect copied.starts_with("http") and copied.ends_with(ebb) and copied.split('/').list().size == 4
+  expect tab.value(css(".address")) == copied and text_of(tab, ".copied") == "Copied."
+}
+
 test "a link opens its puzzle, and resumes it until it's won" {
   tab = open_link(ebb)
   expect tab.texts(css(".eyebrow, .title, .par")) == ["Shared puzzle", ebb_name, "1"]
@@ -46,6 +57,7 @@ test "a link opens its puzzle, and resumes it until it's won" {
   expect tab.is_visible(role(:dialog, "Puzzles")) and tab.count(css(".best")) == 0
   tab.click(css(".puzzle:first-child"))
   expect way_back(tab) == "" and heading(open_link(ebb)) == "{ebb_name} 0"
+  expect in_album(tab).is_empty()
 }
 
 test "a link that's followed as the page loads takes no presses from the last game" {

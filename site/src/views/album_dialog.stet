@@ -2,10 +2,12 @@
 import storage
 import widgets/dialog
 import ../art/print
+import ../rules/challenge { Challenge }
 import ../rules/chart { Kind }
 import ../rules/choice { Choice }
 import ../rules/entry { Entry }
 import ../state/album
+import ../state/links
 import ../state/play
 import ./picture { Picture }
 import ./print_dialog
@@ -44,6 +46,8 @@ pub view AlbumDialog(on.close) {
 }
 
 view Card(listed: Entry, on.leave, on.remove) {
+  var address: Text? = none
+  var copy_note = ""
   var standing = album.standing_of(listed.id)
   live other_tabs = storage.watch(
     album.standing_key(listed.id),
@@ -67,6 +71,15 @@ view Card(listed: Entry, on.leave, on.remove) {
     on.leave()
   }
 
+  action copy_link(sent: Challenge) {
+    restart if running
+
+    text = links.address_of(sent)
+    @address = text
+    @copy_note = ""
+    @copy_note = if await Clipboard.write(text) { "Copied." } else { "Copy it from here." }
+  }
+
   <li class="entry">
     <h3 class="given-name">{listed.name}</h3>
     <Picture
@@ -84,9 +97,14 @@ view Card(listed: Entry, on.leave, on.remove) {
     <div class="row actions" role="group" aria-label={listed.name}>
       if @challenge is some(made) {
         <button class="small primary" on.click={pose(:entry(listed.id, made))}>"Play"</button>
+        <button class="small" on.click={copy_link(made)}>"Copy link"</button>
       }
       <button class="small" on.click={save_print()}>"Print"</button>
       <button class="small ghost" on.click={on.remove()}>"Remove"</button>
     </div>
+    if @address is some(text) {
+      <textarea class="address" aria-label="Link to {listed.name}" readonly value={text}></textarea>
+      <p class="muted copied" role="status">{@copy_note}</p>
+    }
   </li>
 }
