@@ -23,7 +23,7 @@ pub fn Bookmark.includes(self, other: Bookmark) -> Bool {
 // Whether this is a pattern of the player's own, and saving `latest` over it would lose more than
 // the one press that an Undo takes back.
 pub fn Bookmark.is_lost_under(self, latest: Bookmark) -> Bool {
-  if @chosen is not :free_play(_) or @presses.is_empty() { return false }
+  if @chosen is not :free_play(_) | :reshaping(_, _) or @presses.is_empty() { return false }
   is_undo = @includes(latest) and latest.presses.size == @presses.size - 1
   not is_undo and not latest.includes(self)
 }

@@ -1,6 +1,6 @@
 // What the player has chosen to play. It's all that's needed to set the puzzle up again.
 import json { Json }
-import ./challenge { Challenge }
+import ./challenge { Challenge, School }
 import ./journey
 import ./open_sea { Depth }
 import ./puzzle { Puzzle }
@@ -13,6 +13,8 @@ pub type Choice =
   | journey(Place)
   | open_sea(depth: Depth, seed: Int)
   | free_play(seed: Int)
+  // Free play on an entry's floor. The seed tells this pattern from another on the same floor.
+  | reshaping(start: School, seed: Int)
   | shared(Challenge)
   // This has the whole puzzle, so that it can be finished after its entry has been removed.
   | entry(id: Text, made: Challenge)
@@ -24,6 +26,7 @@ pub fn Choice.puzzle(self) -> Puzzle {
     :journey(place) => journey.puzzles[place]
     :open_sea(depth, seed) => open_sea.puzzle_in(depth, seed)
     :free_play(seed) => open_sea.free_play(seed)
+    :reshaping(start, _) => open_sea.free_play_on(start)
     :shared(made) | :entry(_, made) => made.puzzle()
   }
 }
@@ -34,7 +37,7 @@ pub fn Choice.next(self, seed: Int) -> Choice? {
     :journey(place) if place + 1 < journey_length => :journey(place + 1)
     :journey(_) => :open_sea(:reef, seed)
     :open_sea(depth, _) => :open_sea(depth, seed)
-    :free_play(_) => :free_play(seed)
+    :free_play(_) | :reshaping(_, _) => :free_play(seed)
     :shared(_) | :entry(_, _) => none
   }
 }
@@ -43,7 +46,7 @@ pub fn Choice.caption(self) -> Text {
   match self {
     :journey(place) => "Puzzle {place + 1} of {journey_length}"
     :open_sea(_, _) => "Open sea"
-    :free_play(_) => "Free play"
+    :free_play(_) | :reshaping(_, _) => "Free play"
     :shared(_) => "Shared puzzle"
     :entry(_, _) => "From your album"
   }

@@ -45,8 +45,12 @@ pub fn puzzle_in(depth: Depth, seed: Int) -> Puzzle {
 
 pub fn free_play(seed: Int) -> Puzzle {
   var rng = random.new(seed)
+  free_play_on(school(7, 5, edit rng))
+}
+
+pub fn free_play_on(take start: Floor) -> Puzzle {
   note = "There's no target here. Push until you like what you see, and then save it."
-  Puzzle { title: "Your Own Pattern", note, start: school(7, 5, edit rng), goal: none }
+  Puzzle { title: "Your Own Pattern", note, start, goal: none }
 }
 
 // Bends a few edges to the sky, wherever that leaves every creature a fish.

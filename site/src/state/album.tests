@@ -1,8 +1,8 @@
 // Playing the album's entries.
 import test_tabs { BrowserTab, css, role }
 import ../page_helpers {
-  add_as, choose, heading, in_album, kinds, open_page, open_puzzle, open_with_harbor, pick_puzzle,
-  push, remove_entry, target_kinds, text_of,
+  add_as, attribute_of, choose, heading, in_album, kinds, open_page, open_puzzle, open_with_harbor,
+  pick_puzzle, push, remove_entry, target_kinds, text_of,
 }
 
 with test_tabs
@@ -67,7 +67,7 @@ test "an entry that's all fish says why it can't be played" {
   push(tab, ["Beak in row 1, column 4"])
   _ = add_as(tab, "Calm")
   expect in_album(tab, ".standing, .entry button")
-    == ["It's all fish, so there's no puzzle to play or send.", "Print", "Remove"]
+    == ["It's all fish, so there's no puzzle to play or send.", "Print", "Keep shaping", "Remove"]
 }
 
 test "an entry of the first puzzle doesn't give its first press away" {
@@ -144,4 +144,38 @@ test "a damaged game loses neither its entry nor another's game" {
   push(tab, [fin])
   tab.store(:local, key, `{"presses":[{`)
   expect standings(tab) == ["Row", "par 1", "In progress: 1 press", "Harbor", "par 2"]
+}
+
+test "Keep shaping makes a free-play pattern, and leaves the entry as it was" {
+  tab = open_with_harbor()
+  choose(tab, "Harbor", "Play")
+  push(tab, [nose, fin])
+  choose(tab, "Harbor", "Keep shaping")
+  expect tab.texts(css(".eyebrow, .presses")) == ["Free play", "3"]
+  expect tab.count(css(".target")) == 0 and tab.texts(css(".census li"))[2] == "1 bird"
+  expect kinds(tab) == "cfff" + "bccc" + "cfff"
+    and tab.is_visible(role(:img, "Row 3, column 4: fish"))
+  tab.click("Undo")
+  expect kinds(tab) == "ffff" + "cccc" + "ffff"
+  pick_puzzle(tab, 4)
+  tab.reload()
+  push(tab, ["Puzzles", "Back to your pattern"])
+  expect heading(tab) == "Your Own Pattern 2" and kinds(tab) == "ffff" + "cccc" + "ffff"
+
+  choose(tab, "Harbor", "Print")
+  expect attribute_of(tab, ".entry > svg", "aria-label")
+    == "6 fish, 5 changelings, 1 bird, in Delft"
+  expect text_of(tab, ".best") == "2 / par 2"
+  saved = tab.downloads()[0].text()
+  expect saved.contains(">Harbor<") and saved.contains("#2c56b0")
+}
+
+test "shaping an entry again keeps the last pattern, though that's only one press further on" {
+  tab = open_with_harbor()
+  choose(tab, "Harbor", "Keep shaping")
+  push(tab, ["Nose in row 1, column 2"])
+  choose(tab, "Harbor", "Keep shaping")
+  expect heading(tab) == "Your Own Pattern 3"
+  push(tab, ["Puzzles", "Back to your pattern"])
+  expect heading(tab) == "Your Own Pattern 4"
 }

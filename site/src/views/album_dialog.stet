@@ -2,6 +2,7 @@
 import storage
 import widgets/dialog
 import ../art/print
+import ../rules/bookmark { Bookmark }
 import ../rules/challenge { Challenge }
 import ../rules/chart { Kind }
 import ../rules/choice { Choice }
@@ -71,6 +72,11 @@ view Card(listed: Entry, on.leave, on.remove) {
     on.leave()
   }
 
+  fn keep_shaping() {
+    play.reopen(Bookmark { chosen: :reshaping(listed.start, play.new_seed()), presses: listed.presses })
+    on.leave()
+  }
+
   action copy_link(sent: Challenge) {
     restart if running
 
@@ -100,6 +106,7 @@ view Card(listed: Entry, on.leave, on.remove) {
         <button class="small" on.click={copy_link(made)}>"Copy link"</button>
       }
       <button class="small" on.click={save_print()}>"Print"</button>
+      <button class="small" on.click={keep_shaping()}>"Keep shaping"</button>
       <button class="small ghost" on.click={on.remove()}>"Remove"</button>
     </div>
     if @address is some(text) {
