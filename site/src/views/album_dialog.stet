@@ -73,7 +73,11 @@ view Card(listed: Entry, on.leave, on.remove) {
   }
 
   fn keep_shaping() {
-    play.reopen(Bookmark { chosen: :reshaping(listed.start, play.new_seed()), presses: listed.presses })
+    play.reopen(Bookmark {
+      chosen: :reshaping(listed.start, play.new_seed()),
+      presses: listed.presses,
+    })
+
     on.leave()
   }
 
@@ -95,7 +99,11 @@ view Card(listed: Entry, on.leave, on.remove) {
     />
     if @challenge is some(made) {
       <div class="row standing">
-        <Record par={made.par} best={@standing.best} kept={@standing.kept(:entry(listed.id, made))}/>
+        <Record
+          par={made.par}
+          best={@standing.best}
+          kept={@standing.kept(:entry(listed.id, made))}
+        />
       </div>
     } else {
       <p class="muted standing">"It's all fish, so there's no puzzle to play or send."</p>

@@ -1,4 +1,5 @@
 import widgets/shortcuts
+import ../rules/entry
 import ../rules/game
 import ../state/commands
 import ./titled_dialog { TitledDialog }
@@ -25,6 +26,16 @@ pub view Help(on.close) {
           <strong>"Match the target. "</strong>
           "Par is the fewest presses that can do it, and earns three stars. "
           "Up to {game.leeway} more earn two stars. A press that you undo isn't counted."
+        </li>
+        <li>
+          <strong>"Keep it in your album. "</strong>
+          "Save adds a pattern to the album, which holds {entry.most_entries}. From there you can "
+          "print it, keep shaping it or play it as a puzzle."
+        </li>
+        <li>
+          <strong>"Challenge a friend. "</strong>
+          "Copy link, in the album, sends the puzzle without your presses. A shared puzzle that "
+          "you've begun waits under Puzzles until you win it or begin another."
         </li>
       </ol>
       <div>
