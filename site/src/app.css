@@ -18,7 +18,7 @@ h1 em { color: #ee8a5c; }
 .tagline { flex: 1; margin: 0.4rem 0 0; }
 .menu { display: flex; gap: 0.15rem; }
 
-.alert { margin: 0 0 0.75rem; }
+.alert { margin: 0; }
 
 /* The sky runs down into the sea. */
 .stage {

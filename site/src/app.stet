@@ -31,16 +31,17 @@ view Page() {
     on.keydown={if @listener.press(event, commands.all) is some(command) { commands.run(command) }}
   >
     <Masthead/>
-    if links.was_refused {
-      <p class="alert warning" role="alert">"This link doesn't hold a puzzle."</p>
-    }
-    if album.has_failed {
-      <p class="alert warning" role="alert">"This browser couldn't save your album game."</p>
-    }
     <main>
       <div class="table">
         <Scoreboard/>
         <div class="stage"><Board key={play.chosen}/></div>
+        // These are under the floor, so that it stays still as they come and go.
+        if links.was_refused {
+          <p class="alert warning" role="alert">"This link doesn't hold a puzzle."</p>
+        }
+        if album.has_failed {
+          <p class="alert warning" role="alert">"This browser couldn't save your album game."</p>
+        }
         <Message/>
         <Toolbar/>
       </div>

@@ -9,4 +9,5 @@ form {
 }
 
 label { flex: 1 1 12rem; }
+button { align-self: end; }
 .outcome { flex: 0 0 100%; min-height: 1.5em; margin: 0; color: var(--gold); }

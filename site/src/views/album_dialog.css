@@ -22,6 +22,7 @@ ul {
 
 h3 { margin: 0; font: 500 1.1rem / 1.25 var(--font-heading); }
 p { margin: 0; }
+.tally { margin-bottom: 0.6rem; }
 .actions { --gap: 0.35rem; }
 .standing { justify-content: space-between; font-size: 0.75rem; }
 .address { width: 100%; word-break: break-all; }

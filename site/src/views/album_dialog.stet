@@ -118,7 +118,13 @@ view Card(listed: Entry, on.leave, on.remove) {
       <button class="small ghost" on.click={on.remove()}>"Remove"</button>
     </div>
     if @address is some(text) {
-      <textarea class="address" aria-label="Link to {listed.name}" readonly value={text}></textarea>
+      <textarea
+        class="address"
+        aria-label="Link to {listed.name}"
+        readonly
+        autofocus
+        value={text}
+      ></textarea>
       <p class="muted copied" role="status">{@copy_note}</p>
     }
   </li>

@@ -1,8 +1,8 @@
 import json
 import test_tabs { BrowserTab, css }
 import ../page_helpers {
-  add_as, choose, remove_entry, attribute_of, in_album, open_page, open_puzzle, open_with_harbor,
-  push, text_of,
+  add_as, heading, choose, remove_entry, attribute_of, in_album, open_page, open_puzzle,
+  open_with_harbor, push, text_of,
 }
 import ../rules/floor
 
@@ -143,4 +143,46 @@ test "removing an entry leaves another of the same name" {
   tab.click(css(".confirm button", text: "Remove"))
   expect attribute_of(tab, ".entry > svg", "aria-label")
     == "8 fish, 4 changelings, 0 birds, in Dusk"
+}
+
+// Tabs forward until the target has the focus, and presses Enter.
+fn reach(tab: BrowserTab, target: Str) {
+  for _ in 0..12 {
+    if tab.is_focused(target) { break }
+    tab.press("tab")
+  }
+
+  expect tab.is_focused(target)
+  tab.press("enter")
+}
+
+test "an entry can be added, sent, played and removed with the keyboard alone" {
+  set_time_limit(2m)
+  tab = open_puzzle(2)
+  tab.press_in(css("#edge-row-1-0"), "enter")
+  tab.press("s")
+  tab.press("tab")
+  expect tab.is_focused("Name")
+
+  // These letters are the game's shortcuts too.
+  tab.type("Name", "rhyz")
+  tab.press("enter")
+  tab.press("escape")
+  expect heading(tab) == "Crosscurrent 1"
+  tab.press_in("Album", "enter")
+  reach(tab, "Play")
+  expect heading(tab) == "rhyz 0" and tab.is_focused("Album")
+
+  tab.press("enter")
+  reach(tab, "Copy link")
+  expect tab.is_focused("Link to rhyz")
+  tab.press("shift+tab")
+  tab.press("enter")
+  tab.press("escape")
+  expect tab.texts(css(".entry h3")) == ["rhyz"]
+  tab.press("enter")
+  reach(tab, css(".confirm button", text: "Remove"))
+  expect tab.count(css(".entry")) == 0
+  tab.press("escape")
+  expect tab.is_focused("Album")
 }
