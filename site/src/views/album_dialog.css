@@ -9,7 +9,6 @@ ul {
 }
 
 .entry {
-  --picture-height: 11rem;
   display: grid;
   grid-template-columns: minmax(0, 1fr);
   align-content: start;
@@ -19,6 +18,9 @@ ul {
   border-radius: 12px;
   background: var(--background);
 }
+
+/* A full album has a thousand creatures, so those that are out of sight aren't laid out. */
+.entry > :global(svg) { height: 10rem; content-visibility: auto; }
 
 h3 { margin: 0; font: 500 1.1rem / 1.25 var(--font-heading); }
 p { margin: 0; }
