@@ -41,7 +41,8 @@ Chromium. It needs Node 22.15 or later.
 
 - **Save** adds any game that has a press, under a name and in the chosen colors. A name is trimmed,
   has 1 to 40 characters, and may repeat. A character is what a reader sees as one, such as an emoji
-  or an accented letter. The name is only for the album, and "Save SVG" uses the game's title.
+  or an accented letter, but a name of over 4,000 bytes, which takes heaps of accents, is refused.
+  The name is only for the album, and "Save SVG" uses the game's title.
 - The album holds 30 entries, newest first, and all tabs share it. It refuses a game whose starting
   and finished floors are an entry's, edge for edge, and names that entry. If the browser can't
   save an entry, the dialog says so and it isn't added.

@@ -3,8 +3,14 @@ import unicode
 
 pub const most_characters = 40
 
+// One character can carry any number of accents. A link with a few hundred thousand of them hangs
+// the browser that draws its name, and would again at each reload. The longest emoji has 35 bytes.
+const most_bytes = 100 * most_characters
+
 pub type Name = Text
-  where unicode.trim(it) == it and 1 <= unicode.grapheme_count(it) <= most_characters
+  where it.size <= most_bytes
+    and unicode.trim(it) == it
+    and 1 <= unicode.grapheme_count(it) <= most_characters
 
 pub fn from_typed(typed: Str) -> Name? { Name.of(unicode.trim(typed)) }
 
@@ -17,3 +23,5 @@ test "a name has up to 40 characters, however many bytes each one takes" {
   expect from_typed(" {character.repeat(40)} ") == character.repeat(40)
   expect from_typed(character.repeat(41)) is none
 }
+
+expect from_typed("e" + "\u{301}".repeat(2_000)) is none
