@@ -19,8 +19,10 @@ ul {
   background: var(--background);
 }
 
-/* A full album has a thousand creatures, so those that are out of sight aren't laid out. */
-.entry > :global(svg) { height: 10rem; content-visibility: auto; }
+.entry > :global(svg) { height: 10rem; }
+
+/* A full album has a thousand creatures, so later ones aren't laid out until they're in sight. */
+.entry:nth-child(n + 7) > :global(svg) { content-visibility: auto; }
 
 h3 { margin: 0; font: 500 1.1rem / 1.25 var(--font-heading); }
 p { margin: 0; }
