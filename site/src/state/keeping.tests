@@ -2,7 +2,7 @@
 import random
 import test_tabs { BrowserTab, css, open_blank_tab, wait }
 import ../page_helpers {
-  attribute_of, heading, kinds, open_page, open_puzzle, pick_puzzle, push, text_of,
+  add_as, attribute_of, choose, heading, kinds, open_page, open_puzzle, pick_puzzle, push, text_of,
 }
 
 with test_tabs
@@ -258,6 +258,26 @@ test "the last version's game is in progress at once, and its scores and pattern
   push(tab, ["Puzzles", "Back to your pattern", "Puzzles"])
   expect heading(tab) == "Your Own Pattern 1"
   expect tab.texts(css(".best, .unfinished")) == ["3 / par 2", "In progress: 1 press"]
+}
+
+test "all that the version before the album saved is still there" {
+  tab = open_with(`{"chosen":{"journey":3},"presses":[],"knows_shelf":true}`)
+  games = [old_bookmark(`{"journey":1}`, [nose]), old_bookmark(`{"open_sea":["reef",5]}`, [])]
+  tab.store(:local, "shelf", `{"games":[` + games.join(",") + `]}`)
+  tab.store(:local, "scores", `{"best":{"Crosscurrent":3}}`)
+  tab.store(:local, "pattern", old_bookmark(`{"free_play":7}`, [`{"axis":"row","lane":1,"at":1}`]))
+  tab.reload()
+  expect heading(tab) == "Undertow 0"
+  push(tab, ["Nose in row 1, column 1"])
+  _ = add_as(tab, "Mine")
+  choose(tab, "Mine", "Play")
+  push(tab, ["Nose in row 1, column 1"])
+  tab.reload()
+  tab.click("Puzzles")
+  expect tab.texts(css(".best, .unfinished, .ways-back button"))
+    == ["3 / par 2", "In progress: 1 press", "In progress: 1 press", "Back to The Reef"]
+  tab.click("Back to your pattern")
+  expect heading(tab) == "Your Own Pattern 1"
 }
 
 test "the last version's game is judged by the presses that the rules take" {
