@@ -3,6 +3,7 @@
 A puzzle on a floor of interlocking creatures, where every bump is a neighbor's dent. Press a nose,
 a fin, a beak or a wing, and the push travels along its row or column, reshaping each creature that
 it passes. Match the target in as few presses as you can, and save the pattern as an SVG print.
+Keep your patterns in an album, and send them to friends as puzzles.
 
 It's a web page written in Stet. Stet's pages are experimental, and this one has been tried only in
 Chromium. It needs Node 22.15 or later.
@@ -124,10 +125,24 @@ moving takes no click until it arrives, though the keyboard needn't wait.
   (rules/shelf.stet). Recording at each move, and not on opening, is only tested.
 - Replaying the presses that a game counted gives that very game, with its floor and its count
   (rules/bookmark.stet). The page replays them itself, to rebuild Undo, and that's only tested.
+- Every puzzle from the album or from a link, whatever its text, starts unwon, can be won in its par
+  and can't be won in fewer. A name, a floor and a target make one exactly when they meet the rules
+  under "Links" (rules/challenge.stet). That a link's text gives back what was sent, and what counts
+  as a name or as all fish, are only tested.
+- A game makes an entry exactly when it has a press and a good name, and the album that was read has
+  under 30 and none with the same floors. The entry has the trimmed name, the colors, the start and
+  the presses, and is numbered after the rest. Its puzzle has its name, its start and its finished
+  floor's kinds, and it has none exactly when those are all fish (rules/entry.stet).
+- Recording an entry's or a link's game changes no game on the journey or the open sea
+  (rules/shelf.stet). Recording an entry's game writes only the key that has that entry's game and
+  score (state/album.stet), and keeps the lower score. Its game is offered back exactly when it has
+  a press and isn't won (rules/standing.stet). That the page records nothing else for them, such as
+  a journey score, is only tested.
+- The page calls `album.remove` only after a yes (app.stet).
 
-The proofs stop at values. None says what the page draws, which function a click calls or what the
-browser saves. Nor do they say that a call ends without a panic, so that the solver and the
-generator always finish is only tested.
+Except for that key and that yes, the proofs stop at values. None says what the page draws, which
+function a click calls or what the browser saves. Nor do they say that a call ends without a panic,
+so that the solver and the generator always finish is only tested.
 
 ## What's only tested
 
@@ -148,6 +163,11 @@ generator always finish is only tested.
   sea and free play, against a plain model of what's kept. Other tests try the last version's
   saves, damaged ones and a full storage (state/keeping.tests).
 - That a free-play pattern can be had back, after random detours in two tabs.
+- That entries stay as they were added, and that playing an entry or a link disturbs nothing else.
+  Two tabs add, play, follow and remove at random, against a plain model (state/sharing.tests).
+  Other tests try damaged entries, a full storage and a full album.
+- That links read back and fit in 200 characters. The longest with plain letters is cut at every
+  place, and another is altered at every place (rules/link.tests).
 - The print: that its sheet holds the floor at every size, that each creature is clipped to its own
   outline, and that every part is there in all four color schemes.
 - All else that the page shows and does. Page tests read back the creatures, the chart, the target,
@@ -161,7 +181,9 @@ sound's notes are tested, but nobody has heard them.
 That a target is the size of its floor, that a tile is on the floor, and that a forecast starts at a
 bump. Only a bug could break those. Saved data is checked as it's read: a bookmark for a puzzle that
 doesn't exist opens the first one, and presses that the rules refuse are skipped. The kept games are
-saved together, so if their text can't be read, none is kept.
+saved together, so if their text can't be read, none is kept. The shared puzzle, each entry and each
+entry's game are saved apart. A saved puzzle from the album or a link is checked as a link is. That
+an entry's own presses show its target to be reachable is checked each time that it's posed.
 
 ## The code
 
@@ -171,6 +193,6 @@ rules/proofs/.
 
 The page uses Stet's look, icons, dialog, tooltips, shortcuts and extra/undo. It leaves these parts:
 
-- extra/data_table, since the chart is three groups of pictures, with no columns to sort or filter.
-- Toasts, since a hint or a result has to stay for as long as it's true.
+- extra/data_table, since the chart and the album are pictures, with no columns to sort or filter.
+- Toasts, since a hint, a result or a refusal has to stay for as long as it's true.
 - Tabs, since every kind of game shares one screen, and the choices fit in one dialog.
