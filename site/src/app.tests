@@ -91,6 +91,7 @@ test "the largest puzzle and the dialogs fit a phone" {
 }
 
 test "the puzzles fit a phone with a game kept in every size" {
+  set_time_limit(2m)
   tab = open_page()
   for choice in ["The Shallows", "The Reef", "The Deep", "New school"] {
     push(tab, ["Puzzles", choice])

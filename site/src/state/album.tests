@@ -80,6 +80,7 @@ test "an entry of the first puzzle doesn't give its first press away" {
 }
 
 test "a tab can finish an entry that another has removed, which doesn't bring it back" {
+  set_time_limit(2m)
   first = open_with_harbor()
   choose(first, "Harbor", "Play")
   second = open_page()

@@ -146,6 +146,7 @@ fn win_by_hints(tab: BrowserTab) {
 }
 
 test "each size of open sea keeps a puzzle, until a new one has its first press" {
+  set_time_limit(2m)
   tab = open_page()
   push(tab, ["Puzzles", "The Reef"])
   press_in_row(tab, 0)

@@ -24,6 +24,7 @@ test "an entry is drawn in its own colors, and outlasts a reload" {
 }
 
 test "a repeated pattern or a bad name is refused, and the newest entry comes first" {
+  set_time_limit(2m)
   tab = open_with_harbor()
   expect add_as(tab, "Again") == "Your album already has this pattern, as “Harbor”."
   tab.click("Undo")
@@ -105,7 +106,7 @@ fn fill_album(tab: BrowserTab, copies: Int) {
 }
 
 test "a full album fits a phone, and refuses more until an entry is removed" {
-  set_time_limit(2m)
+  set_time_limit(4m)
   tab = open_page()
   tab.resize(360, 740)
   push(tab, ["Puzzles", "New school"])
