@@ -13,6 +13,13 @@ Chromium. It needs Node 22.15 or later.
     stet prove          # proves the claims
     stet release        # writes the site to site/dist
 
+## Open questions
+
+- Should a push that would reach a pinned creature from elsewhere stop short of it? That would break
+  rule 3, and a saved game has no pins to stop it when it's replayed. So the whole press is refused.
+- How should a keyboard pin the changeling that has four dents? Enter pins a bump's creature, and
+  that one has no bump, so for now it takes a click or a tap.
+
 ## How to play
 
 - Click or tap a bump. Point at it first to see how far its push would go. With a keyboard, Tab to
@@ -37,6 +44,22 @@ Chromium. It needs Node 22.15 or later.
   for good to the album. A pattern counts as left once any tab goes on to another game.
 - If the browser can't save, the page says so and play goes on. Games are then kept only until the
   tab is reloaded or closed.
+
+### Pins
+
+- **Pin**, or the key P, is on or off, in any kind of game. While it's on, a click or tap on a
+  creature pins or unpins it and presses nothing. So does Enter or Space on one of its bumps. Any
+  number may be pinned, even on a floor that's won, and a double click counts once.
+- A pinned creature keeps its shape, which is all four of its edges. Trying one of its bumps changes
+  nothing and isn't counted, and the page says "That creature is pinned." Any other press whose push
+  would move one of its edges is refused in the same way, and the page says which creature is in the
+  way. That stays, beside any hint or result, until the floor or a pin changes.
+- Pointing at a bump shows no push while Pin is on, or if a pin would refuse it.
+- Pinning is free, and is no step for Undo. Undo, Redo and Restart take the pin off any creature
+  whose shape they change, and never put one back.
+- Par, stars, hints and "out of reach" take no account of pins, so a hint may need one taken off.
+- Pins aren't saved, and each tab has its own. Opening another game or reloading clears them and
+  turns Pin off. Prints, entries and links have none.
 
 ### The album
 
@@ -90,6 +113,8 @@ These always hold too:
   any tab.
 - Playing an entry or a link never changes a score or a kept game of the journey, the open sea or
   another entry, whatever its name.
+- No press changes the shape of a pinned creature.
+- Pinning or unpinning never changes the floor, the count or anything saved.
 
 A dent in the rim is nobody's bump, so it can't be pressed. A floor that matches its target takes no
 more presses until you undo or restart. A double click is one press. A bump that a push is still
