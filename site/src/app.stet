@@ -28,7 +28,12 @@ view Page() {
 
   <div
     class="app dark"
-    on.keydown={if @listener.press(event, commands.all) is some(command) { commands.run(command) }}
+    on.keydown={
+      command = @listener.press(event, commands.all) else return
+
+      // Holding P would leave Pin on or off by chance.
+      if command != :pin or not event.repeat { commands.run(command) }
+    }
   >
     <Masthead/>
     <main>

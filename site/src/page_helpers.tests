@@ -105,3 +105,29 @@ pub fn remove_entry(tab: BrowserTab, name: Str, answer: Str = "Remove") {
   choose(tab, name, "Remove")
   tab.click(css(".confirm button", text: answer))
 }
+
+// Clicks a creature on a floor that's four wide. Rows and columns are counted from 1.
+pub fn click_creature(tab: BrowserTab, row: Int, column: Int) {
+  tab.click(css(".tile:nth-child({4 * (row - 1) + column}) .body"))
+}
+
+// Pins or unpins a creature, and turns Pin off again.
+pub fn pin(tab: BrowserTab, row: Int, column: Int) {
+  tab.click("Pin")
+  click_creature(tab, row, column)
+  tab.click("Pin")
+}
+
+pub fn is_pin_on(tab: BrowserTab) -> Bool { tab.attribute("Pin", "aria-pressed") == "true" }
+
+// The place of each creature that a screen reader calls pinned. As many pins have to be drawn.
+pub fn pinned(tab: BrowserTab) -> List<Text> {
+  var places = List<Text>()
+  for place in 1..=tab.count(css(".tile")) {
+    label = attribute_of(tab, ".tile:nth-child({place})", "aria-label")
+    if label.ends_with(", pinned") { places.push(label.cut(':').0) }
+  }
+
+  expect tab.count(css(".pin")) == places.size
+  places
+}

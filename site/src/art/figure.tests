@@ -1,3 +1,4 @@
+import ../rules/grid { Tile }
 import ./helpers { encloses, flattened }
 
 test "a creature at rest wears the color of its kind" {
@@ -49,4 +50,21 @@ test "a marking changes shape with its own edge, and with no other" {
     share = if marking.driver == driver { 30 } else { 0 }
     expect mark.path.starts_with(curve.path(curve.blend(marking.sea[0], marking.sky[0], share)))
   }
+}
+
+// A pin's radius is 12 and a token's 13, and each has a rim of 0.8.
+test "a pin sits on its own creature, and hides neither its token nor its eye" {
+  pattern = patterns[each(0..16)]
+  tile = Tile { row: 0, column: 0 }
+  place = outline.pin_place(tile, pattern)
+  eye = of(resting_pose(pattern), inks.tide).eye
+  expect distance(place, outline.middle(tile, pattern)) > 25.6
+  expect distance(place, eye.center) > 12.8 + eye.radius
+
+  body = flattened(outline.of(resting_pose(pattern)))
+  expect encloses(body, place) and body.all(point => distance(place, point) > 8.0)
+}
+
+fn distance(a: Point, b: Point) -> F64 {
+  ((a.x - b.x) * (a.x - b.x) + (a.y - b.y) * (a.y - b.y)).sqrt()
 }

@@ -145,6 +145,17 @@ pub fn middle(tile: Tile, pattern: Pattern) -> Point {
   Point { x: corner(tile).x + 42.0 + 21.0 * rightward, y: corner(tile).y + 54.0 - 6.0 * upward }
 }
 
+// A place on a creature's body that's clear of its eye, and of a token at its middle.
+pub fn pin_place(tile: Tile, pattern: Pattern) -> Point {
+  (right, down) = match (pattern.left, pattern.right) {
+    (_, :sky) => (32.0, 4.0)
+    (:sea, :sea) => (-24.0, -16.0)
+    (:sky, :sea) => (-26.0, 4.0)
+  }
+
+  Point { x: middle(tile, pattern).x + right, y: middle(tile, pattern).y + down }
+}
+
 // Where an edge's curve begins on a floor that's `height` tiles high.
 pub fn edge_start(edge: Edge, height: Int) -> Point {
   match edge.axis {
@@ -156,6 +167,11 @@ pub fn edge_start(edge: Edge, height: Int) -> Point {
 // An edge as an SVG path, in its place on such a floor.
 pub fn edge_path(edge: Edge, position: Percent, height: Int) -> Text {
   curve.path(curve.moved(edge_curve(edge.axis, position), edge_start(edge, height)))
+}
+
+// A creature's outline as an SVG path, in its place on the floor.
+pub fn tile_path(tile: Tile, pose: Pose) -> Text {
+  "{curve.path(curve.moved(of(pose), corner(tile)))} Z"
 }
 
 // An SVG viewBox that holds a floor of this many tiles, with every bump on its rim.

@@ -1,6 +1,7 @@
 // What the player is pointing at.
 import ../rules/floor
 import ../rules/grid { Edge, Tile }
+import ./pinning
 import ./play
 
 var tile: Tile? = none
@@ -17,7 +18,10 @@ pub live pattern = if @tile is some(tile) and play.current.floor.has_tile(tile) 
 pub live bump = if @edge is some(edge) and can_forecast(edge) { some(edge) } else { none }
 
 fn can_forecast(pointed: Edge) -> Bool {
-  floor.is_bump(play.current.floor, pointed) and not play.is_moving and not play.current.is_won()
+  floor.is_bump(play.current.floor, pointed)
+    and not play.is_moving
+    and not play.current.is_won()
+    and not pinning.is_on
 }
 
 pub fn point_at_edge(pointed: Edge?) { @edge = pointed }

@@ -2,6 +2,7 @@
 import widgets/shortcuts
 import ./advice
 import ./dialogs
+import ./pinning
 import ./play
 
 pub table Command | label: Str | keys: Str {
@@ -9,6 +10,7 @@ pub table Command | label: Str | keys: Str {
   redo            | "Redo"     | "y"
   restart         | "Restart"  | "r"
   hint            | "Hint"     | "h"
+  pin             | "Pin"      | "p"
   save            | "Save"     | "s"
 }
 
@@ -26,7 +28,7 @@ pub fn is_available(command: Command) -> Bool {
     :redo => play.history.can_redo()
     :restart => not play.current.presses.is_empty()
     :hint => advice.solution is some([_, ..])
-    :save => true
+    :pin | :save => true
   }
 }
 
@@ -37,6 +39,7 @@ pub fn run(command: Command) {
     :redo => play.step_forward()
     :restart => play.start_over()
     :hint => advice.ask_for_hint()
+    :pin => pinning.switch()
     :save => dialogs.open(:print)
   }
 }

@@ -7,6 +7,7 @@ import ../rules/game { Game }
 import ../rules/grid { Edge }
 import ./album
 import ./dialogs
+import ./pinning
 import ./progress
 import ./sound
 
@@ -39,12 +40,15 @@ pub fn reopen(saved: Bookmark) {
 
 // Goes to the game that a reload would open, and saves nothing.
 pub fn open_last() {
-  if progress.bookmark.chosen != @chosen or progress.bookmark.presses != @current.presses {
-    lay_out(copy progress.bookmark)
-  }
+  if not is_on_floor(progress.bookmark) { lay_out(copy progress.bookmark) }
+}
+
+fn is_on_floor(saved: Bookmark) -> Bool {
+  saved.chosen == @chosen and saved.presses == @current.presses
 }
 
 fn lay_out(saved: Bookmark) {
+  if not is_on_floor(saved) { pinning.clear() }
   @chosen = saved.chosen
   @posed = saved.chosen.puzzle()
   @current = @posed.new_game()

@@ -16,4 +16,11 @@
   50% { filter: brightness(1.3); }
 }
 
-.wishes { pointer-events: none; }
+.wishes, .pins { pointer-events: none; }
+
+.pinning .tile { cursor: pointer; -webkit-tap-highlight-color: transparent; }
+
+/* It's dark where the tokens are bright, so that the two can be told apart on a phone. */
+.pin { color: var(--gold); font-size: 18px; }
+.pin > circle { fill: #0c1d2b; stroke: currentColor; stroke-width: 1.6; }
+.pin :global(svg) { fill: currentColor; }

@@ -12,5 +12,11 @@
 /* What's drawn there isn't yet the bump that a click would press. */
 .moving { pointer-events: none; }
 
+/* A dent in the rim has nothing to pin, and mustn't cover the creature beside it. */
+.idle { pointer-events: none; }
+
 .bump[aria-disabled="true"] { cursor: default; }
 .bump:focus-visible { stroke: rgb(255 255 255 / 0.4); }
+
+/* While Pin is on there's no forecast to show the focus, and white would be lost on a bird. */
+.bump[aria-pressed]:focus-visible { stroke: #d6249f; }

@@ -3,10 +3,11 @@
 import ../art/figure
 import ../art/outline
 import ../art/relief { Relief }
-import ../rules/bump
+import ../rules/bump { Bump }
 import ../rules/floor { Floor }
 import ../rules/grid { Edge, Grid }
 import ../state/attention
+import ../state/pinning
 import ../state/play
 
 // The buttons are named by `ground`, and shaped by `shown`, which is the floor as it's drawn.
@@ -17,25 +18,35 @@ pub view Bumps(ground: Floor, shown: Relief) {
   <g class="bumps">
     for i, edge in ground.edges() key i {
       found = bump.at(ground, edge)
-      <clipPath id="room-{i}">
-        <path d={room_for(ground, @shapes, edge)} clip-rule="evenodd"/>
-      </clipPath>
+
+      // While Pin is on, a button covers no creature but its own, so a click pins what's under it.
+      room = if pinning.is_on and found is some(own) {
+        outline.tile_path(own.owner, shown.sides(own.owner))
+      } else {
+        room_for(ground, @shapes, edge)
+      }
+
+      <clipPath id="room-{i}"><path d={room} clip-rule="evenodd"/></clipPath>
       <path
         id={id_of(edge)}
         class="bump"
         class.moving={shown.get(edge) != figure.at_rest(ground.get(edge))}
+        class.idle={pinning.is_on and found is none}
         d={@shapes.get(edge)}
         clip-path="url(#room-{i})"
         role="button"
         tabindex={if edge == @tab_stop { 0 } else { -1 }}
         aria-label={found?.label() else "Dent in the rim"}
-        aria-description={found.map(it => "Pushes {it.part.push}")}
-        aria-disabled={found is none or play.shows_win}
+        aria-description={found.map(it => describe(it))}
+        aria-pressed={
+          if pinning.is_on { found.map(it => pinning.pinned.has(it.owner)) } else { none }
+        }
+        aria-disabled={found is none or (play.shows_win and not pinning.is_on)}
         on.click={
           attention.point_at_edge(none)
 
           // The rest of a double click would only push the new bump back.
-          if event.click_count <= 1 { play.press(edge) }
+          if event.click_count <= 1 { activate(ground, edge) }
         }
         on.keydown={hear_key(event, ground, edge)}
         on.pointermove={if not event.touch { attention.point_at_edge(edge) }}
@@ -60,10 +71,23 @@ fn room_for(ground: Floor, shapes: Grid<Text>, edge: Edge) -> Text {
 
 fn id_of(edge: Edge) -> HtmlName { "edge-{edge.axis.name}-{edge.lane}-{edge.at}" }
 
+fn describe(found: Bump) -> Text {
+  if pinning.pinned.has(found.owner) { return "Its creature is pinned" }
+  if pinning.is_on { "Pins its creature" } else { "Pushes {found.part.push}" }
+}
+
+fn activate(ground: Floor, edge: Edge) {
+  if not pinning.is_on {
+    play.press(edge)
+  } else if bump.at(ground, edge) is some(found) {
+    pinning.toggle(found.owner)
+  }
+}
+
 fn hear_key(event: KeyEvent, ground: Floor, edge: Edge) {
   if event.alt or event.ctrl or event.meta { return }
   match event.key {
-    "Enter" | " " => if not event.repeat { play.press(edge) }
+    "Enter" | " " => if not event.repeat { activate(ground, edge) }
     "ArrowLeft" => Window.focus(id_of(bump.beside(ground, edge, -1, 0)))
     "ArrowRight" => Window.focus(id_of(bump.beside(ground, edge, 1, 0)))
     "ArrowUp" => Window.focus(id_of(bump.beside(ground, edge, 0, -1)))

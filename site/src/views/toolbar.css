@@ -1,4 +1,5 @@
 .tools { display: flex; justify-content: center; gap: 0.5rem; }
+button[aria-pressed="true"] { background: var(--gold); color: var(--background); }
 
 @media (max-width: 34rem) {
   .tools { gap: 0; }

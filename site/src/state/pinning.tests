@@ -1,0 +1,162 @@
+import test_tabs { css, wait }
+import ../page_helpers {
+  all_saved, calm_link, choose, click_creature, heading, is_pin_on, kinds, open_page, open_puzzle,
+  open_with_harbor, pick_puzzle, pin, pinned, push, text_of,
+}
+
+with test_tabs
+
+test "Pin shows whether it's on, and holding P switches it once" {
+  tab = open_page()
+  expect tab.attribute("Pin", "aria-pressed") == "false"
+  expect tab.attribute("Hint", "aria-pressed") is none
+  tab.key_down("p")
+  tab.key_repeat("p")
+  tab.key_up("p")
+  expect is_pin_on(tab)
+  tab.click("Pin")
+  click_creature(tab, 1, 1)
+  expect not is_pin_on(tab) and pinned(tab) == []
+}
+
+test "while Pin is on, a click on a bump pins its creature and presses nothing" {
+  tab = open_puzzle(2)
+  saved = all_saved(tab)
+  push(tab, ["Pin", "Nose in row 2, column 1"])
+  expect pinned(tab) == ["Row 2, column 1"] and heading(tab) == "Crosscurrent 0"
+  expect tab.is_disabled("Undo") and all_saved(tab) == saved
+  push(tab, ["Pin", "Nose in row 2, column 3"])
+  expect kinds(tab) == "ffff" + "ffcc" + "ffff" and heading(tab) == "Crosscurrent 1"
+}
+
+test "a bump tells a screen reader what it would do, and has no forecast while Pin is on" {
+  tab = open_puzzle(2)
+  nose = "Nose in row 2, column 1"
+  tab.focus(nose)
+  expect tab.count(css(".forecast")) == 1 and tab.attribute(nose, "aria-pressed") is none
+  tab.press("p")
+  expect tab.count(css(".forecast")) == 0 and tab.attribute(nose, "aria-pressed") == "false"
+  expect tab.attribute(nose, "aria-description") == "Pins its creature"
+  tab.press("space")
+  expect tab.attribute(nose, "aria-pressed") == "true"
+  expect tab.attribute(nose, "aria-description") == "Its creature is pinned"
+}
+
+test "Enter on a beak pins the creature to its left, and on a dent in the rim pins none" {
+  tab = open_puzzle(2)
+  push(tab, ["Nose in row 2, column 1", "Pin"])
+  tab.press_in(css("#edge-row-1-0"), "enter")
+  expect pinned(tab) == []
+  tab.press_in(css("#edge-row-1-2"), "enter")
+  expect pinned(tab) == ["Row 2, column 2"] and heading(tab) == "Crosscurrent 1"
+}
+
+test "a reload or another game clears the pins and turns Pin off" {
+  tab = open_puzzle(2)
+  push(tab, ["Nose in row 2, column 1", "Pin"])
+  click_creature(tab, 2, 2)
+  expect pinned(tab) == ["Row 2, column 2"]
+  tab.reload()
+  expect heading(tab) == "Crosscurrent 1" and pinned(tab) == [] and not is_pin_on(tab)
+
+  pin(tab, 2, 2)
+  expect pinned(tab) == ["Row 2, column 2"]
+  tab.click("Pin")
+  pick_puzzle(tab, 4)
+  expect heading(tab) == "Undertow 0" and pinned(tab) == [] and not is_pin_on(tab)
+  pick_puzzle(tab, 2)
+  expect heading(tab) == "Crosscurrent 1" and pinned(tab) == []
+}
+
+test "an entry or a link takes pins, and opens with none" {
+  tab = open_with_harbor()
+  for way in ["Play", "Keep shaping", "link"] {
+    tab.click("Pin")
+    click_creature(tab, 1, 4)
+    expect pinned(tab) == ["Row 1, column 4"]
+    if way == "link" {
+      tab.visit(calm_link("Harbor", "cFFF-Bccc-cFFF"))
+    } else {
+      choose(tab, "Harbor", way)
+    }
+
+    expect pinned(tab) == [] and not is_pin_on(tab)
+  }
+}
+
+test "opening the very game that's on the floor keeps its pins, by its card or its link" {
+  tab = open_puzzle(2)
+  pin(tab, 1, 4)
+  pick_puzzle(tab, 2)
+  expect pinned(tab) == ["Row 1, column 4"]
+
+  harbor = calm_link("Harbor", "cFFF-Bccc-cFFF")
+  tab.visit(harbor)
+  push(tab, ["Nose in row 2, column 3"])
+  pin(tab, 2, 3)
+  tab.visit(harbor)
+  expect pinned(tab) == ["Row 2, column 3"] and heading(tab) == "Harbor 1"
+}
+
+test "the keyboard alone pins and unpins in free play, and the pin shows on a phone" {
+  set_time_limit(2m)
+  tab = open_page()
+  tab.resize(360, 740)
+  push(tab, ["Puzzles", "New school"])
+  tab.press("p")
+  tab.focus(css(`.bump[tabindex="0"]`))
+  for key in ["right", "down", "down", "enter"] { tab.press(key) }
+  label = tab.attribute(css(".bump:focus"), "aria-label") else panic("no label")
+  expect pinned(tab).map(place => place.lower_ascii()) == [label.cut_text(" in ").1 else ""]
+  expect text_of(tab, ".presses") == "0"
+
+  drawn = tab.bounding_box(css(".pin"))
+  expect drawn.width >= 8.0 and drawn.overlaps(tab.bounding_box(css(".board")))
+  for part in ["html", ".tools", ".tools button"] {
+    expect not tab.overflows_horizontally(css(part))
+  }
+
+  tab.press("enter")
+  expect pinned(tab) == [] and text_of(tab, ".presses") == "0"
+}
+
+// With Pin off, the first two of these points press a bump of the creature next door.
+test "a click or a tap pins the creature that's drawn there, even beside another's bump" {
+  set_time_limit(2m)
+  is_touch = each(false, true)
+  tab = open_puzzle(2)
+  spots = [
+    (74.0, 150.0, "Row 2, column 1"),
+    (180.0, 223.0, "Row 3, column 2"),
+    (335.0, 150.0, "Row 2, column 4"),
+    (432.0, 54.0, "Row 1, column 4"),   // This is beside a dent in the rim.
+    (138.0, 134.0, "Row 2, column 2"),  // This is where the pin goes.
+  ]
+  tab.click("Pin")
+  for (x, y, place) in spots {
+    for is_pinned in [true, false] {
+      if is_touch {
+        tab.finger_down(css(".board"), x, y)
+        tab.finger_up()
+      } else {
+        tab.point_at(css(".board"), x, y)
+        tab.pointer_down()
+        tab.pointer_up()
+      }
+
+      wait(1s)
+      expect pinned(tab).join("") == if is_pinned { place } else { "" }
+    }
+  }
+
+  expect heading(tab) == "Crosscurrent 0"
+}
+
+test "a double click pins once, on a body or on a bump" {
+  set_time_limit(2m)
+  tab = open_puzzle(2)
+  tab.click("Pin")
+  tab.point_at(css(".board"), each(160.0, 100.0), 150.0)
+  tab.double_click(css(".board"))
+  expect pinned(tab) == ["Row 2, column 2"]
+}
