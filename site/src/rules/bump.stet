@@ -49,7 +49,7 @@ pub fn at(ground: Floor, edge: Edge) -> Bump? {
 
 pub fn Bump.label(self) -> Text { "{@part.title} in {@place()}" }
 
-pub fn Bump.place(self) -> Text { "row {@owner.row + 1}, column {@owner.column + 1}" }
+pub fn Bump.place(self) -> Text { @owner.place() }
 
 // The edges that share a corner with this one: the four across its ends, and the two in line.
 pub fn touching(ground: Floor, edge: Edge) -> List<Edge> {

@@ -5,6 +5,9 @@ import json { Json }
 // Rows are counted from the top, and columns from the left.
 pub data Tile { row: Int, column: Int }
 
+// A player counts from 1.
+pub fn Tile.place(self) -> Text { "row {@row + 1}, column {@column + 1}" }
+
 pub type Axis = row | column
 pub Axis is Json
 

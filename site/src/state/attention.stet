@@ -22,6 +22,7 @@ fn can_forecast(pointed: Edge) -> Bool {
     and not play.is_moving
     and not play.current.is_won()
     and not pinning.is_on
+    and pinning.pinned.in_the_way(play.current.floor, pointed) is none
 }
 
 pub fn point_at_edge(pointed: Edge?) { @edge = pointed }

@@ -3,8 +3,10 @@ import extra/undo
 import ../art/relief
 import ../rules/bookmark { Bookmark }
 import ../rules/choice { Choice }
+import ../rules/floor { Floor }
 import ../rules/game { Game }
 import ../rules/grid { Edge }
+import ../rules/pins { Pins }
 import ./album
 import ./dialogs
 import ./pinning
@@ -65,33 +67,45 @@ pub fn new_seed() -> Int { Random.below(1_000_000_000) }
 
 pub fn press(edge: Edge) {
   before = copy @current.floor
-  if not try_press(edge) { return }
-  save()
+  if not try_press(edge, pinning.pinned) {
+    pinning.explain(before, edge)
+    return
+  }
+
+  finish_move(before)
   sound.play_push(before, edge)
 }
 
-fn try_press(edge: Edge) -> Bool {
+fn try_press(edge: Edge, pinned: Pins) -> Bool {
   var pressed = @current
-  if not pressed.press(edge) { return false }
+  if not pinned.press(edit pressed, edge) { return false }
   @history.record(replace(edit @current, pressed))
   true
 }
 
 fn replay(presses: [Edge]) {
-  for edge in presses { _ = try_press(edge) }
+  for edge in presses { _ = try_press(edge, Pins()) }
 }
 
 pub fn step_back() {
-  if @history.undo(edit @current) { save() }
+  before = copy @current.floor
+  if @history.undo(edit @current) { finish_move(before) }
 }
 
 pub fn step_forward() {
-  if @history.redo(edit @current) { save() }
+  before = copy @current.floor
+  if @history.redo(edit @current) { finish_move(before) }
 }
 
 // This is a step like any other, so a slip of the finger can be undone.
 pub fn start_over() {
+  before = copy @current.floor
   @history.record(replace(edit @current, @posed.new_game()))
+  finish_move(before)
+}
+
+fn finish_move(before: Floor) {
+  pinning.follow(before, @current.floor)
   save()
 }
 

@@ -1,5 +1,6 @@
 .message {
   display: flex;
+  flex-wrap: wrap;
   align-items: center;
   min-height: 3.4rem;
   padding: 0.45rem 1rem;
@@ -11,3 +12,4 @@
 
 .advice { margin: 0; }
 .stuck { color: #ffb3a7; }
+.refusal { width: 100%; color: var(--gold); }
