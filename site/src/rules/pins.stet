@@ -41,6 +41,12 @@ pub fn Pins.in_the_way(self, ground: Floor, pressed: Edge) -> Tile? {
   if @has(owner) { return owner }
   var after = copy ground
   floor.press(edit after, pressed)
+  prove every tile in @tiles {
+    differs(ground, after, tile) == reshapes(ground, pressed, tile)
+  } by {
+    only_a_moved_edge_reshapes(ground, after, pressed, tile)
+  }
+
   @tiles.first_where(tile => differs(ground, after, tile))
 }
 
@@ -81,4 +87,27 @@ pub fn Pins.drop_reshaped(edit self, before: Floor, after: Floor) {
 
 fn differs(before: Floor, after: Floor, tile: Tile) -> Bool {
   before.has_tile(tile) and after.has_tile(tile) and before.sides(tile) != after.sides(tile)
+}
+
+proof fn only_a_moved_edge_reshapes(before: Floor, after: Floor, pressed: Edge, tile: Tile) {
+  require floor.is_bump(before, pressed)
+  require after.width() == before.width() and after.height() == before.height()
+  require every edge: Edge {
+    if before.has_edge(edge) {
+      (after.get(edge) != before.get(edge)) == floor.is_moved(before, pressed, edge)
+    }
+  }
+
+  claim differs(before, after, tile) == reshapes(before, pressed, tile)
+
+  if not before.has_tile(tile) { return }
+  (was, now) = (before.sides(tile), after.sides(tile))
+  left = Edge { axis: :row, lane: tile.row, at: tile.column }
+  right = Edge { axis: :row, lane: tile.row, at: tile.column + 1 }
+  top = Edge { axis: :column, lane: tile.column, at: before.height() - tile.row }
+  bottom = Edge { axis: :column, lane: tile.column, at: before.height() - tile.row - 1 }
+  prove (was.left != now.left) == floor.is_moved(before, pressed, left)
+  prove (was.right != now.right) == floor.is_moved(before, pressed, right)
+  prove (was.top != now.top) == floor.is_moved(before, pressed, top)
+  prove (was.bottom != now.bottom) == floor.is_moved(before, pressed, bottom)
 }
