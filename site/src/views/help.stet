@@ -28,6 +28,12 @@ pub view Help(on.close) {
           "Up to {game.leeway} more earn two stars. A press that you undo isn't counted."
         </li>
         <li>
+          <strong>"Pin what you've got right. "</strong>
+          "While Pin is on, click a creature to pin or unpin it. Any press that would reshape a "
+          "pinned creature is refused. Undo, Redo and Restart unpin any that they reshape. Pins "
+          "cost nothing, and aren't saved."
+        </li>
+        <li>
           <strong>"Keep it in your album. "</strong>
           "Save adds a pattern to the album, which holds {entry.most_entries}. From there you can "
           "print it, keep shaping it or play it as a puzzle."
@@ -39,7 +45,10 @@ pub view Help(on.close) {
         </li>
       </ol>
       <div>
-        <p class="muted">"On the floor, the arrow keys choose a bump, and Enter presses it."</p>
+        <p class="muted">
+          "On the floor, the arrow keys choose a bump, and Enter presses it. While Pin is on, Enter "
+          "pins or unpins its creature."
+        </p>
         <shortcuts.Sheet commands={commands.listed}/>
       </div>
     </div>
