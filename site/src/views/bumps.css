@@ -19,4 +19,4 @@
 .bump:focus-visible { stroke: rgb(255 255 255 / 0.4); }
 
 /* While Pin is on there's no forecast to show the focus, and white would be lost on a bird. */
-.bump[aria-pressed]:focus-visible { stroke: #d6249f; }
+.bump[aria-pressed]:focus-visible { stroke: rgb(120 40 200 / 0.6); }
