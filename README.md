@@ -54,6 +54,7 @@ Chromium. It needs Node 22.15 or later.
   nothing and isn't counted, and the page says "That creature is pinned." Any other press whose push
   would move one of its edges is refused in the same way, and the page says which creature is in the
   way. That stays, beside any hint or result, until the floor or a pin changes.
+- A creature that's pinned during a push keeps the shape that the push is giving it.
 - Pointing at a bump shows no push while Pin is on, or if a pin would refuse it.
 - Pinning is free, and is no step for Undo. Undo, Redo and Restart take the pin off any creature
   whose shape they change, and never put one back.
@@ -134,7 +135,16 @@ moving takes no click until it arrives, though the keyboard needn't wait.
   An edge between two tiles bulges from just one of them (rules/floor.stet, rules/bump.stet).
 - A floor matches a target exactly when every tile has the target's kind (rules/spread.stet).
 - A press is taken exactly when it's on a bump and the game isn't yet won, and it's counted once.
-  One that's refused changes nothing (rules/game.stet).
+  One that's refused changes nothing (rules/game.stet). That's with no pins.
+- No press changes the shape of a pinned creature. Pins refuse exactly the presses that would move
+  an edge of one, and those change nothing. Any other follows rule 3 and is counted once. The
+  creature that's named for a refusal is pinned and in the way, and is the bump's own if that's
+  pinned (rules/pins.stet). That the page gives every press the pins that it shows is only tested.
+- Pinning or unpinning a creature changes no other's pin. Going from one floor to another, a
+  creature keeps its pin exactly when its shape is the same (rules/pins.stet). That Undo, Redo and
+  Restart do that is only tested.
+- The function that pins and unpins uses no storage (state/pinning.stet). That a click with Pin on
+  does nothing more, and so leaves the floor, the count and what's saved alone, is only tested.
 - A game is won exactly when it has a target and its floor matches it (rules/game.stet). That the
   page then shows the win and records it is only tested.
 - On a floor of any size, the solver's presses can be made in order and reach the target, no
@@ -165,9 +175,9 @@ moving takes no click until it arrives, though the keyboard needn't wait.
   a journey score, is only tested.
 - The page calls `album.remove` only after a yes (app.stet).
 
-Except for that key and that yes, the proofs stop at values. None says what the page draws, which
-function a click calls or what the browser saves. Nor do they say that a call ends without a panic,
-so that the solver and the generator always finish is only tested.
+Except for that storage, that key and that yes, the proofs stop at values. None says what the page
+draws, which function a click calls or what the browser saves. Nor do they say that a call ends
+without a panic, so that the solver and the generator always finish is only tested.
 
 ## What's only tested
 
@@ -184,6 +194,10 @@ so that the solver and the generator always finish is only tested.
   free play, are compared with fingerprints of what they were (rules/choice.tests).
 - Undo, Redo, Restart, reloads and the bookmark, against a plain model of play. Other tests check
   which puzzle a win is recorded for, its stars, and two tabs at once.
+- Pins, in random play against that same model, which also checks that pinning and refused presses
+  save nothing. Other tests try what clears them, hints, prints and links, and clicks and taps
+  beside a neighbor's bump (state/pinning.tests). On all sixteen shapes, a pin is clear of the token
+  and the eye.
 - That the page keeps games and brings them back. Two tabs play at random on the journey, the open
   sea and free play, against a plain model of what's kept. Other tests try the last version's
   saves, damaged ones and a full storage (state/keeping.tests).
