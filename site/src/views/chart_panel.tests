@@ -1,4 +1,4 @@
-import test_tabs { css, role }
+import test_tabs { css }
 import ../page_helpers { open_page, push }
 
 with test_tabs
@@ -15,7 +15,7 @@ test "the chart shows all sixteen patterns under their kinds" {
 test "pointing at a creature picks out its shape in the chart" {
   tab = open_page()
   push(tab, ["Fin in row 3, column 2"])
-  tab.hover(role(:img, "Row 2, column 2: changeling"))
+  tab.hover(css("[role=img][aria-label='Row 2, column 2: changeling'] .body"))
   expect tab.attribute(css(".kind-changeling .noticed"), "aria-label")
     == "Left bump, right dent, top bump, bottom dent"
   expect tab.attribute(css(".noticed .body"), "d")
