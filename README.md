@@ -123,8 +123,15 @@ moving takes no click until it arrives, though the keyboard needn't wait.
 
 ## What's proved
 
+The proofs are about the rules, and not the page that uses them. What the page draws, which rule a
+click calls, and what's saved and when are only tested, except under "Saving and removing". So is
+the floor that a kept game or an entry gets back from its saved presses. Nor does any proof say that
+a call finishes, or how soon.
+
+### The floor
+
 - **Rule 1.** A creature's outline is its four sides, joined at its tile's corners. Two neighbors'
-  outlines have the very same points between them, one tile apart, however far each edge has moved
+  outlines have the very same points between them, however far each edge has moved
   (art/outline.stet).
 - **Rule 2.** A tile's pattern is read from the four edges round it. Two tiles with the same pattern
   are the same kind, and that's the kind in the rule (rules/grid.stet, rules/chart.stet).
@@ -133,51 +140,69 @@ moving takes no click until it arrives, though the keyboard needn't wait.
   one that stops them (rules/lane.stet, rules/floor.stet).
 - An edge is a bump exactly when it bulges out of some tile, and it's named for that tile and side.
   An edge between two tiles bulges from just one of them (rules/floor.stet, rules/bump.stet).
-- A floor matches a target exactly when every tile has the target's kind (rules/spread.stet).
-- A press is taken exactly when it's on a bump and the game isn't yet won, and it's counted once.
-  One that's refused changes nothing (rules/game.stet). That's with no pins.
-- No press changes the shape of a pinned creature. Pins refuse exactly the presses that would move
-  an edge of one, and those change nothing. Any other follows rule 3 and is counted once. The
-  creature that's named for a refusal is pinned and in the way, and is the bump's own if that's
-  pinned (rules/pins.stet). That the page gives every press the pins that it shows is only tested.
-- Pinning or unpinning a creature changes no other's pin. Going from one floor to another, a
-  creature keeps its pin exactly when its shape is the same (rules/pins.stet). That Undo, Redo and
-  Restart do that is only tested.
-- The function that pins and unpins uses no storage (state/pinning.stet). That a click with Pin on
-  does nothing more, and so leaves the floor, the count and what's saved alone, is only tested.
-- A game is won exactly when it has a target and its floor matches it (rules/game.stet). That the
-  page then shows the win and records it is only tested.
-- On a floor of any size, the solver's presses can be made in order and reach the target, no
-  shorter way exists, and it gives up only if there's no way at all (rules/solver.stet,
-  rules/route.stet). Hints and "out of reach" come from it.
-- Whatever its seed, a generated puzzle can be won in its par and in no fewer, and that par is at
-  least what its size calls for (rules/open_sea.stet).
-- Recording a win keeps the lower of that puzzle's old score and the new one. No other puzzle gains,
-  loses or changes a score (rules/scores.stet).
-- Recording a game makes it the latest for its journey puzzle or its size of open sea, and changes
-  no other's. Recording free play changes none. The latest is offered back exactly when it isn't
-  won and, on the journey, has a press. It has the same puzzle and every press that counted
-  (rules/shelf.stet). Recording at each move, and not on opening, is only tested.
-- Replaying the presses that a game counted gives that very game, with its floor and its count
-  (rules/bookmark.stet). The page replays them itself, to rebuild Undo, and that's only tested.
-- Every puzzle from the album or from a link, whatever its text, starts unwon, can be won in its par
-  and can't be won in fewer. A name, a floor and a target make one exactly when they meet the rules
-  under "Links" (rules/challenge.stet). That a link's text gives back what was sent, and what counts
-  as a name or as all fish, are only tested.
-- A game makes an entry exactly when it has a press and a good name, and the album that was read has
-  under 30 and none with the same floors. The entry has the trimmed name, the colors, the start and
-  the presses, and is numbered after the rest. Its puzzle has its name, its start and its finished
-  floor's kinds, and it has none exactly when those are all fish (rules/entry.stet).
-- Recording an entry's or a link's game changes no game on the journey or the open sea
-  (rules/shelf.stet). Recording an entry's game writes only the key that has that entry's game and
-  score (state/album.stet), and keeps the lower score. Its game is offered back exactly when it has
-  a press and isn't won (rules/standing.stet). That the page records nothing else for them, such as
-  a journey score, is only tested.
-- The page calls `album.remove` only after a yes (app.stet).
 
-Except for that storage, that key and that yes, the proofs stop at values. None says what the page
-draws, which function a click calls or what the browser saves. Nor do they say that a call ends
-without a panic, so that the solver and the generator always finish is only tested.
+### Playing
+
+- With no pins, a press is taken exactly when it's on a bump and the game isn't yet won, and it's
+  counted once. One that's refused changes nothing (rules/game.stet).
+- A game is won exactly when it has a target and every tile has the target's kind (rules/game.stet,
+  rules/spread.stet).
+- On a floor of any size, the solver's presses reach the target, no shorter way exists, and it gives
+  up only if there's no way at all (rules/solver.stet, rules/route.stet). Hints and "out of reach"
+  come from it.
+- Every open-sea puzzle can be won in its par and in no fewer. That par is at least 4, 7 or 10, by
+  its size (rules/open_sea.stet).
+
+### Pinned creatures
+
+These are in rules/pins.stet.
+
+- No press changes the shape of a pinned creature. Pins refuse exactly the presses that would, and
+  those change nothing. A press that's taken still follows rule 3, and is counted once.
+- The creature that a refusal names is pinned and in the way. If the bump's own creature is pinned,
+  it's that one.
+- Pinning or unpinning a creature changes no other's pin.
+- When one floor replaces another, as at an Undo, a creature keeps its pin exactly when its shape is
+  the same.
+
+### Scores and kept games
+
+- Recording a win keeps the lower of that puzzle's old score and the new one (rules/scores.stet,
+  rules/standing.stet). On the journey, no other puzzle gains, loses or changes a score.
+- Recording a game replaces the one for its journey puzzle or its size of open sea, and no other.
+  Recording free play, an entry or a link replaces none of those (rules/shelf.stet).
+- A journey puzzle's or an entry's game is offered back exactly when it has a press and isn't won.
+  An open-sea game is offered back until it's won. Each comes back on the same puzzle
+  (rules/shelf.stet, rules/standing.stet).
+- Replaying the presses that a game counted, from its start, gives the same floor and count
+  (rules/bookmark.stet).
+
+Nothing is proved about keeping the free-play pattern or the shared puzzle. REVIEWS.md has two ways
+in which the wrong pattern comes back.
+
+### Entries and links
+
+- Every puzzle from the album or from a link, however the link was altered, starts unwon and can be
+  won in its par and in no fewer. A name, a floor and a target make a puzzle exactly when they meet
+  the rules under "Links" (rules/challenge.stet).
+- A game may be added to the album exactly when it has a press and a good name, and the album has
+  under 30 entries and none with the same floors. The entry has the game's starting floor and
+  presses and the chosen colors, and is the newest (rules/entry.stet).
+- An entry's puzzle has its name and starting floor, and its finished floor's kinds as the target.
+  It has no puzzle exactly when those are all fish (rules/entry.stet).
+
+Trimming a name, what counts as a good name or as all fish, and that a link reads back as it was
+sent are only tested.
+
+### Saving and removing
+
+- The step that pins or unpins a creature saves nothing (state/pinning.stet). That a click with Pin
+  on does nothing else, to the floor, the count or what's saved, is only tested.
+- When an entry's game is recorded, the save is addressed to that entry's game and score
+  (state/album.stet). That the right game and score get saved, and that neither the entry itself nor
+  another's game or score is disturbed, are only tested.
+- Remove acts only after a yes (app.stet). That it takes just the entry that it asked about, and
+  that nothing else erases one, are only tested.
 
 ## What's only tested
 
