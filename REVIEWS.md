@@ -55,3 +55,50 @@ in pins or in pushes.
   Every floor starts as all fish, and no push gives a creature two opposite dents that it didn't
   have, which I checked for every row and column that a floor can have. So every creature has a
   bump, by which a keyboard can pin it.
+
+## 2027-01-08, a second review, at fa7676f
+
+I played the released page in Chromium, and looked where the review above didn't. I found two small
+bugs. The code is unchanged, so that review's four are still open.
+
+These all behaved:
+
+- The whole journey and each size of open sea, won at par by following the hints.
+- Shortcuts while a dialog is open, a held Enter on Remove, and taps with a wide finger.
+- A double click whose second half lands on Restart, and a double tap that ends on the yes of Remove.
+- Back and Forward, a return to a cached page, and links that have a query or come during Remove.
+- Plain HTTP, blocked storage, a game of 20,000 presses, forced colors, and phones 320 wide or on
+  their side.
+- Names with control characters or right-to-left text, through prints, links and reloads.
+- The sound's notes, as they're sent to the browser. I didn't hear them.
+
+I also counted the work of a copy of the solver, on over a million positions from random patterns
+like free play's. The worst took about 1/3,000 of the work of the 14-second link above.
+
+### Bugs, worst first
+
+1. **A pattern of one press isn't kept when it's restarted.**
+   - Input: with nothing saved, choose New school, make one press, Restart, reload, and open Puzzles.
+   - Right: "Back to your pattern", with that press. README.md says that the last pattern "that you
+     left or restarted" is kept, and it is if you leave after one press, or restart after two.
+   - Seen: no "Back to your pattern". If an older pattern was kept, the button gives that one.
+2. **A name that's only dots prints to a file with no extension.**
+   - Input: add an entry named `...` or `.`, and choose Print.
+   - Right: a file that ends in `.svg`, as for `Wait...` or `???`, so that it opens as a picture.
+   - Seen: a file called just `svg`. That was Chromium on Linux, saving straight to its download
+     folder.
+
+### For the owner to decide
+
+- **Should a storage that's full for a while cost a pattern that was already saved?** Make five
+  presses in free play, fill the storage, and open Crosscurrent. The page says that it couldn't
+  save, and the saved pattern is erased. Dismiss that, make room, press once and reload: the press
+  in Crosscurrent was saved, but the pattern is gone. A journey score that's won while the storage
+  is full is likewise not saved by later presses. README.md allows both.
+- **Should two tabs on one pattern cost the kept one?** Leave a pattern, choose New school, and make
+  two presses. Open a second tab, which shows the same pattern, and make a different press in each.
+  "Back to your pattern" now gives the first tab's floor. The pattern that you left is gone without
+  a warning, though neither tab has left or restarted another.
+- **Should one damaged byte lose every best score?** With the last character cut from the saved
+  scores, both that I had went from their cards, without a word. README.md names this gap only for
+  kept games.
