@@ -197,3 +197,74 @@ test "the way back is offered only for a pattern that isn't on the floor" {
   push(tab, [way_back, css("#edge-row-3-2"), "Puzzles"])
   expect not tab.is_visible(way_back)
 }
+
+// An edge between two tiles is always a bump, whatever was dealt.
+fn press_in_rows(tab: BrowserTab, rows: [Int]) {
+  for row in rows { tab.press_in(css("#edge-row-{row}-1"), "enter") }
+}
+
+fn open_pattern(rows: [Int]) -> BrowserTab {
+  tab = open_page()
+  push(tab, ["Puzzles", "New school"])
+  press_in_rows(tab, rows)
+  tab
+}
+
+fn go_back(tab: BrowserTab) -> (Text, Text) {
+  push(tab, ["Puzzles", way_back])
+  position_of(tab)
+}
+
+test "of two patterns that one step leaves, the one on this tab's floor is kept" {
+  (first, second) = (open_pattern([0, 1, 2, 3, 4]), open_pattern([2]))
+  (five, one) = (kinds(first), kinds(second))
+  if each(false, true) {
+    first.click("Restart")
+    first.reload()
+  } else {
+    pick_puzzle(first, 2)
+  }
+
+  expect go_back(first) == (five, "5") and position_of(second) == (one, "1")
+}
+
+test "a pattern of one press is kept when it's restarted" {
+  tab = open_pattern([1])
+  made = kinds(tab)
+  tab.click("Restart")
+  tab.reload()
+  expect go_back(tab) == (made, "1")
+}
+
+test "a pattern comes back without the presses that were undone" {
+  tab = open_pattern([0, 1])
+  two = kinds(tab)
+  press_in_rows(tab, [2])
+  pick_puzzle(tab, 2)
+  push(tab, ["Puzzles", way_back, "Undo"])
+  pick_puzzle(tab, 2)
+  tab.reload()
+  expect go_back(tab) == (two, "2")
+  tab.click("Undo")
+  expect text_of(tab, ".presses") == "1"
+}
+
+test "an undone press doesn't come back from another tab that still had it" {
+  tab = open_pattern([0, 1, 2])
+  other = open_page()
+  tab.click("Undo")
+  two = kinds(tab)
+  pick_puzzle(other, 2)
+  pick_puzzle(tab, 2)
+  expect go_back(tab) == (two, "2")
+}
+
+test "a tab that has only fallen behind doesn't erase the later presses" {
+  first = open_pattern([0, 1])
+  second = open_page()
+  press_in_rows(first, [2, 3])
+  four = kinds(first)
+  if each(false, true) { pick_puzzle(first, 3) }
+  pick_puzzle(second, 2)
+  expect go_back(second) == (four, "4")
+}
