@@ -15,10 +15,9 @@ Chromium. It needs Node 22.15 or later.
 
 ## Open questions
 
-- Should a push that would reach a pinned creature from elsewhere stop short of it? That would break
-  rule 3, and a saved game has no pins to stop it when it's replayed. So the whole press is refused.
-- How should a keyboard pin the changeling that has four dents? Enter pins a bump's creature, and
-  that one has no bump, so for now it takes a click or a tap.
+- Has a tab "only fallen behind" on a pattern once you've used Undo there? The page takes it that it
+  hasn't, since that Undo is your latest word on the pattern. So if you then leave, that floor is
+  kept, and the later presses are only in the other tab until it leaves too.
 
 ## How to play
 
@@ -40,8 +39,12 @@ Chromium. It needs Node 22.15 or later.
   kept. Opening a puzzle or reloading changes no kept game. The page opens on the game that you
   played or opened last.
 - A free-play pattern isn't dropped. The last one that you left or restarted, in any tab, is under
-  **Puzzles**, as "Back to your pattern". Leaving another takes its place, so add any that you want
-  for good to the album. A pattern counts as left once any tab goes on to another game.
+  **Puzzles**, as "Back to your pattern", with exactly the floor and the count that it had then.
+  Leaving another takes its place, so add any that you want for good to the album.
+  - Leaving a floor with no press changes nothing that's kept. Nor does a reload.
+  - The pattern that was played last also counts as left once another tab plays or opens a game.
+    Where one step leaves two different patterns, the one on that tab's own floor is kept.
+  - A tab that has only fallen behind another on the same pattern doesn't erase the later presses.
 - If the browser can't save, the page says so and play goes on. Games are then kept only until the
   tab is reloaded or closed.
 
@@ -52,8 +55,8 @@ Chromium. It needs Node 22.15 or later.
   number may be pinned, even on a floor that's won, and a double click counts once.
 - A pinned creature keeps its shape, which is all four of its edges. Trying one of its bumps changes
   nothing and isn't counted, and the page says "That creature is pinned." Any other press whose push
-  would move one of its edges is refused in the same way, and the page says which creature is in the
-  way. That stays, beside any hint or result, until the floor or a pin changes.
+  would move one of its edges is refused whole, in the same way, and the page says which creature is
+  in the way. That stays, beside any hint or result, until the floor or a pin changes.
 - A creature that's pinned during a push keeps the shape that the push is giving it.
 - Pointing at a bump shows no push while Pin is on, or if a pin would refuse it.
 - Pinning is free, and is no step for Undo. Undo, Redo and Restart take the pin off any creature
@@ -92,6 +95,13 @@ Chromium. It needs Node 22.15 or later.
   page says so, opens your last game and changes nothing that's saved.
 - After an entry or a shared puzzle, "Next puzzle" opens **Puzzles**.
 
+### Limits
+
+- Leaving after Keep shaping replaces the kept pattern, even with no new press. So do different
+  presses in two tabs on one pattern.
+- A pattern that's left, or a score that's won, while storage is full may be lost.
+- Unreadable saved scores are lost together, as kept games are.
+
 ## The rules
 
 1. **Neighbors share one outline,** with no gap or overlap, even while they're changing.
@@ -105,6 +115,8 @@ These always hold too:
 - You win exactly when the floor matches the target.
 - A game comes back with exactly the floor and the count that you left, so leaving never improves a
   score.
+- "Back to your pattern" gives exactly the floor and the count that you last left or restarted, but
+  for the exceptions under "How to play" and "Limits".
 - Nothing that you do in one journey puzzle, one size of open sea or free play changes the game
   that's kept for another, in any tab. But free play keeps one pattern, which gives way to the next
   that's left.
@@ -176,9 +188,12 @@ These are in rules/pins.stet.
   (rules/shelf.stet, rules/standing.stet).
 - Replaying the presses that a game counted, from its start, gives the same floor and count
   (rules/bookmark.stet).
+- When a tab leaves or restarts a pattern, that pattern is the one to keep, with exactly its
+  presses, unless the game that was played last or the kept pattern has those and more. A floor with
+  no press never takes its place (rules/pattern.stet). Which steps leave a pattern, which presses a
+  tab has undone, and that another tab's pattern counts as left are only tested.
 
-Nothing is proved about keeping the free-play pattern or the shared puzzle. REVIEWS.md has two ways
-in which the wrong pattern comes back.
+Nothing is proved about keeping the shared puzzle.
 
 ### Entries and links
 
@@ -226,7 +241,8 @@ sent are only tested.
 - That the page keeps games and brings them back. Two tabs play at random on the journey, the open
   sea and free play, against a plain model of what's kept. Other tests try the last version's
   saves, damaged ones and a full storage (state/keeping.tests).
-- That a free-play pattern can be had back, after random detours in two tabs.
+- That a free-play pattern can be had back, after random detours in two tabs. Two tabs also make,
+  undo and leave patterns at random, against a plain model of which is kept (state/leaving.tests).
 - That entries stay as they were added, and that playing an entry or a link disturbs nothing else.
   Two tabs add, play, follow and remove at random, against a plain model (state/sharing.tests).
   Other tests try damaged entries, a full storage and a full album.

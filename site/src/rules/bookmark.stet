@@ -20,12 +20,8 @@ pub fn Bookmark.includes(self, other: Bookmark) -> Bool {
   @chosen == other.chosen and @presses.starts_with(other.presses)
 }
 
-// Whether this is a pattern of the player's own, and saving `latest` over it would lose more than
-// the one press that an Undo takes back.
-pub fn Bookmark.is_lost_under(self, latest: Bookmark) -> Bool {
-  if @chosen is not :free_play(_) | :reshaping(_, _) or @presses.is_empty() { return false }
-  is_undo = @includes(latest) and latest.presses.size == @presses.size - 1
-  not is_undo and not latest.includes(self)
+pub fn Bookmark.is_same_game(self, other: Bookmark) -> Bool {
+  @chosen == other.chosen and @presses == other.presses
 }
 
 pub fn Bookmark.game(self) -> Game { replayed(@chosen.puzzle().new_game(), @presses) }

@@ -3,9 +3,9 @@ import extra/undo
 import ../art/relief
 import ../rules/bookmark { Bookmark }
 import ../rules/choice { Choice }
-import ../rules/floor { Floor }
 import ../rules/game { Game }
 import ../rules/grid { Edge }
+import ../rules/pattern { Cause }
 import ../rules/pins { Pins }
 import ./album
 import ./dialogs
@@ -36,21 +36,18 @@ pub fn open(wanted: Choice) {
 }
 
 pub fn reopen(saved: Bookmark) {
+  from = copy @bookmark
   lay_out(saved)
-  progress.set_bookmark(@bookmark)
+  progress.record_step(pattern.Step { cause: :opening, from, to: @bookmark })
 }
 
 // Goes to the game that a reload would open, and saves nothing.
 pub fn open_last() {
-  if not is_on_floor(progress.bookmark) { lay_out(copy progress.bookmark) }
-}
-
-fn is_on_floor(saved: Bookmark) -> Bool {
-  saved.chosen == @chosen and saved.presses == @current.presses
+  if not progress.bookmark.is_same_game(@bookmark) { lay_out(copy progress.bookmark) }
 }
 
 fn lay_out(saved: Bookmark) {
-  if not is_on_floor(saved) { pinning.clear() }
+  if not saved.is_same_game(@bookmark) { pinning.clear() }
   @chosen = saved.chosen
   @posed = saved.chosen.puzzle()
   @current = @posed.new_game()
@@ -66,14 +63,14 @@ pub fn open_next() {
 pub fn new_seed() -> Int { Random.below(1_000_000_000) }
 
 pub fn press(edge: Edge) {
-  before = copy @current.floor
+  before = copy @current
   if not try_press(edge, pinning.pinned) {
-    pinning.explain(before, edge)
+    pinning.explain(before.floor, edge)
     return
   }
 
-  finish_move(before)
-  sound.play_push(before, edge)
+  finish_move(:move, before)
+  sound.play_push(before.floor, edge)
 }
 
 fn try_press(edge: Edge, pinned: Pins) -> Bool {
@@ -88,29 +85,33 @@ fn replay(presses: [Edge]) {
 }
 
 pub fn step_back() {
-  before = copy @current.floor
-  if @history.undo(edit @current) { finish_move(before) }
+  before = copy @current
+  if @history.undo(edit @current) { finish_move(:undo, before) }
 }
 
 pub fn step_forward() {
-  before = copy @current.floor
-  if @history.redo(edit @current) { finish_move(before) }
+  before = copy @current
+  if @history.redo(edit @current) { finish_move(:move, before) }
 }
 
 // This is a step like any other, so a slip of the finger can be undone.
 pub fn start_over() {
-  before = copy @current.floor
+  before = copy @current
   @history.record(replace(edit @current, @posed.new_game()))
-  finish_move(before)
+  finish_move(:move, before)
 }
 
-fn finish_move(before: Floor) {
-  pinning.follow(before, @current.floor)
-  save()
+fn finish_move(cause: Cause, before: Game) {
+  pinning.follow(before.floor, @current.floor)
+  save(pattern.Step {
+    cause,
+    from: Bookmark { chosen: @chosen, presses: before.presses },
+    to: @bookmark,
+  })
 }
 
-fn save() {
-  progress.set_bookmark(@bookmark, is_move: true)
+fn save(step: pattern.Step) {
+  progress.record_step(step)
   if @chosen is :entry(id, _) { album.record(id, @current) }
   if @chosen is :journey(_) and @current.is_won() {
     progress.record_win(@posed.title, @current.presses.size)

@@ -2,6 +2,7 @@
 import storage
 import ../rules/bookmark { Bookmark }
 import ../rules/choice { Choice }
+import ../rules/pattern { Step, TakenBack }
 import ../rules/scores { Scores }
 import ../rules/shelf { Shelf }
 import ./album
@@ -11,6 +12,8 @@ live saved_pattern = storage.slot("pattern", Bookmark {})
 live saved_scores = storage.slot("scores", Scores {})
 live saved_shared = storage.slot("shared", Bookmark {})
 live saved_shelf = storage.slot("shelf", Shelf())
+
+var taken_back = TakenBack()
 
 pub live bookmark = @saved_bookmark.value
 pub live best = @saved_scores.value.best
@@ -46,14 +49,16 @@ pub fn opening(wanted: Choice) -> Bookmark {
 }
 
 // Every tab saves through here, so the game that's replaced may be another tab's.
-// A move is a press, an Undo, a Redo or a Restart. Merely opening a game changes none that's kept.
-pub fn set_bookmark(latest: Bookmark, is_move: Bool = false) {
+// Merely opening a game changes no puzzle's kept game.
+pub fn record_step(step: Step) {
   @saved_bookmark.read_again()
-  replaced = copy @bookmark
-  if replaced.is_lost_under(latest) and not @saved_pattern.value.includes(replaced) {
-    @saved_pattern.set(replaced)
+  @saved_pattern.read_again()
+  (replaced, latest, is_move) = (copy @bookmark, step.to, step.cause != :opening)
+  if pattern.to_keep(step, replaced, @saved_pattern.value, @taken_back) is some(left) {
+    @saved_pattern.set(left)
   }
 
+  @taken_back.follow(step)
   @saved_bookmark.set(Bookmark { ..latest, knows_shelf: true })
   @saved_shelf.change(it => {
     it.adopt(replaced)

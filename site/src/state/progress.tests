@@ -129,7 +129,8 @@ test "Undo in a tab that has fallen behind doesn't erase the pattern in another"
   expect kinds(first) == made and text_of(first, ".presses") == "3"
 }
 
-// All that a player can do with a pattern, short of changing it or making another.
+// All that a player can do with a pattern, short of changing it or making another. An Undo in the
+// tab that's behind does change it if that tab is the next to leave, which has its own test below.
 type Detour = puzzle | open_sea | new_school | press | undo | restart | reload | go_back
 
 fn take_detour(tab: BrowserTab, detour: Detour, pattern: (Text, Text)) {
@@ -267,4 +268,36 @@ test "a tab that has only fallen behind doesn't erase the later presses" {
   if each(false, true) { pick_puzzle(first, 3) }
   pick_puzzle(second, 2)
   expect go_back(second) == (four, "4")
+}
+
+test "a tab that slept through another's presses and its leaving doesn't erase them" {
+  tab = open_pattern([0, 1])
+  two = tab.stored(:local, "bookmark") else panic("nothing is saved")
+  three = two.replace(`}]`, `},{"axis":"row","lane":2,"at":1}]`)
+  tab.store(:local, "pattern", three, is_heard: false)
+  tab.store(:local, "bookmark", `{"chosen":{"journey":2}}`, is_heard: false)
+  pick_puzzle(tab, 2)
+  expect go_back(tab).1 == "3"
+}
+
+test "a pattern that's left while nothing can be saved is kept for as long as the page is open" {
+  tab = open_pattern([0])
+  tab.set_storage_full(true)
+  press_in_rows(tab, [1, 2])
+  made = position_of(tab)
+  pick_puzzle(tab, 2)
+  push(tab, ["Nose in row 2, column 1"])
+  expect go_back(tab) == made
+}
+
+test "an Undo in a tab that has fallen behind decides what's kept, once that tab leaves" {
+  first = open_pattern([0, 1])
+  second = open_page()
+  press_in_rows(first, [2, 3])
+  second.click("Undo")
+  one = kinds(second)
+  pick_puzzle(second, 2)
+  expect go_back(second) == (one, "1")
+  pick_puzzle(first, 2)
+  expect go_back(first).1 == "4"
 }
