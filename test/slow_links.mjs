@@ -6,6 +6,23 @@ import { withTab } from "./support/chromium.mjs"
 const link = floor => `/#puzzle.SGVsbG8.${floor.join(".")}`
 const refusal = "This link doesn't hold a puzzle."
 
+// A striped lane can end up in the most ways. With a target that allows many of them and is awkward
+// only near the bottom, the search has the most to try.
+function* drawnLinks(count) {
+  let seed = 1
+  const pick = choices => choices[(seed = seed * 48271 % 2147483647) % choices.length]
+  const several = (size, make) => Array.from({ length: size }, (_, at) => make(at))
+  while (count--) {
+    const [common, plainRows] = [pick("FFcB"), pick([3, 4])]
+    const kind = row => row < plainRows ? common : pick(common + common + "FcB")
+    yield link([
+      several(5, () => pick(["10101010", "10101010", "01010101", "10100101", "00101010"])).join("-"),
+      several(7, () => "000000").join("-"),
+      several(5, row => several(7, () => kind(row)).join("")).join("-"),
+    ])
+  }
+}
+
 await withTab(async tab => {
   async function timed(what, steps, since = 0) {
     await steps()
@@ -49,4 +66,8 @@ await withTab(async tab => {
   await tab.click("Nose in row 5, column 7")
   await tab.waitFor(".verdict", "Matched in 1 press.")
   await tab.waitFor(`.victory [aria-label="3 of 3 stars"]`)
+
+  for (const address of drawnLinks(40)) {
+    await timed(address, () => tab.visit(address))
+  }
 })

@@ -71,6 +71,9 @@ async function openTab(send, origin, downloads) {
       await call("Page.navigate", { url: "about:blank" })
       await call("Page.navigate", { url: origin + address })
       await tab.waitFor(".title")
+
+      // A link leaves the address bar once it's been followed.
+      await until("the link to be followed", () => tab.run(() => location.hash === ""))
     },
 
     waitFor: (selector, text = "") => until(`${selector} to show "${text}"`, () => tab.run(
