@@ -10,6 +10,7 @@ Chromium. It needs Node 22.15 or later.
 
     stet run --watch    # serves it at http://127.0.0.1:8080
     stet test           # runs the tests, some of them in Chromium
+    stet test --scripts # also times the built page and saves its prints, in Chromium
     stet prove          # proves the claims
     stet release        # writes the site to site/dist
 
@@ -93,6 +94,9 @@ Chromium. It needs Node 22.15 or later.
 - A link is refused if it's cut short or unreadable, if its name breaks the rule above, if its floor
   isn't 4 to 7 wide, 3 to 5 high and all fish, or if its target is all fish or can't be reached. The
   page says so, opens your last game and changes nothing that's saved.
+- The longest wait that we can find for a link is 0.3 seconds, with the page's loading, in Chromium
+  on a machine that needs 0.15 for an easy one. It came from a search for the slowest, which proves
+  no limit. An album with 30 entries of that puzzle takes 2 seconds to open, since each is solved.
 - After an entry or a shared puzzle, "Next puzzle" opens **Puzzles**.
 
 ### Limits
@@ -248,6 +252,7 @@ sent are only tested.
   Other tests try damaged entries, a full storage and a full album.
 - That links read back and fit in 200 characters. The longest with plain letters is cut at every
   place, and another is altered at every place (rules/link.tests).
+- That links which were made to be slow take the built page under a second (test/slow_links.mjs).
 - The print: that its sheet holds the floor at every size, that each creature is clipped to its own
   outline, and that every part is there in all four color schemes.
 - All else that the page shows and does. Page tests read back the creatures, the chart, the target,

@@ -6,6 +6,20 @@ import { withTab } from "./support/chromium.mjs"
 const link = floor => `/#puzzle.SGVsbG8.${floor.join(".")}`
 const refusal = "This link doesn't hold a puzzle."
 
+// These gave the solver the most work, in a search that kept altering links to give it more.
+const slowest = [
+  [[
+    "10010010-00010010-10010010-10101010-00001000",
+    "100000-100010-100000-000000-000101-100000-000000",
+    "FcBBcBB-FcBBBBB-FFcBBBB-FFFcccc-FBcBBFB",
+  ], ".par", "20"],
+  [[
+    "00101010-01010101-10100101-10101010-00000000",
+    "100000-100000-100000-100000-100000-100000-100000",
+    "cBBcBcB-FcBFcFF-FFFFcFF-FFFFFFF-BBBcFcB",
+  ], ".alert", refusal],
+]
+
 // A striped lane can end up in the most ways. With a target that allows many of them and is awkward
 // only near the bottom, the search has the most to try.
 function* drawnLinks(count) {
@@ -66,6 +80,11 @@ await withTab(async tab => {
   await tab.click("Nose in row 5, column 7")
   await tab.waitFor(".verdict", "Matched in 1 press.")
   await tab.waitFor(`.victory [aria-label="3 of 3 stars"]`)
+
+  for (const [floor, ...answer] of slowest) {
+    await timed(link(floor), () => tab.visit(link(floor)))
+    await tab.waitFor(...answer)
+  }
 
   for (const address of drawnLinks(40)) {
     await timed(address, () => tab.visit(address))

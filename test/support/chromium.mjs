@@ -36,6 +36,7 @@ function connect(browser) {
   return (method, params = {}, sessionId) => new Promise((resolve, reject) => {
     const id = waiting.length
     waiting.push(({ result, error }) => error ? reject(new Error(error.message)) : resolve(result))
+    setTimeout(() => reject(new Error(`${method} got no answer`)), patience).unref()
     browser.stdio[3].write(JSON.stringify({ id, method, params, sessionId }) + "\0")
   })
 }
@@ -50,25 +51,27 @@ export async function until(what, isTrue, limit = patience) {
 
 async function openTab(send, origin, downloads) {
   await send("Browser.setDownloadBehavior", { behavior: "allow", downloadPath: downloads })
-  const { targetId } = await send("Target.createTarget", { url: "about:blank" })
-  const { sessionId } = await send("Target.attachToTarget", { targetId, flatten: true })
-  const call = (method, params) => send(method, params, sessionId)
-  await call("Performance.enable", { timeDomain: "threadTicks" })
+  let target, session
+  const call = (method, params) => send(method, params, session.sessionId)
 
   const tab = {
-    call,
     downloads,
 
     async run(code, ...values) {
       const expression = `(${code})(...${JSON.stringify(values)})`
-      const options = { returnByValue: true, awaitPromise: true, userGesture: true }
+      const options = { returnByValue: true, userGesture: true }
       const { result, exceptionDetails } = await call("Runtime.evaluate", { expression, ...options })
       if (exceptionDetails) throw new Error(exceptionDetails.exception.description)
       return result.value
     },
 
+    // Each visit gets a new tab in place of the last, so that it's timed from zero.
     async visit(address) {
-      await call("Page.navigate", { url: "about:blank" })
+      const last = target
+      target = await send("Target.createTarget", { url: "about:blank" })
+      if (last) await send("Target.closeTarget", last)
+      session = await send("Target.attachToTarget", { ...target, flatten: true })
+      await call("Performance.enable", { timeDomain: "threadTicks" })
       await call("Page.navigate", { url: origin + address })
       await tab.waitFor(".title")
 

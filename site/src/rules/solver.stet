@@ -3,6 +3,7 @@
 // A press changes only its own lane, so each lane's possibilities can be listed separately. The
 // search then picks one for each row, from the top down. Each pick rules out some of every column's
 // possibilities, and once the rows are settled, each column takes the cheapest that it has left.
+// Many picks leave the columns the same possibilities, so the search remembers where it has been.
 import ./chart { Kind }
 import ./floor { Floor }
 import ./grid { Axis, Edge, Sides }
@@ -30,10 +31,10 @@ pub fn solve(ground: Floor, target: Spread) -> List<Edge>? {
   }
 
   search = Search { ground: proof_only(ground), target, rows: outcomes_along(ground, :row) }
-  var best: List<Edge>? = none
+  var best: List<Edge>? = none, searched = Searched()
   columns = outcomes_along(ground, :column)
   proof starts_level(ground, target, columns)
-  search.settle_rows(0, [], columns, edit best)
+  search.settle_rows(0, [], columns, edit best, edit searched)
   best
 }
 
@@ -89,6 +90,12 @@ fn outcomes_of(start: List<Bend>, axis: Axis, index: Int) -> Outcomes {
   found
 }
 
+// The rows below `row` depend on those above only through the outcomes that `columns` has left.
+data Branch { row: Int, columns: List<Outcomes> }
+
+// Each branch that has been searched, and the fewest presses with which it was reached.
+type Searched = Map<Branch, Int>
+
 type Search { ground: ProofOnly<Floor>, target: Spread, rows: List<Outcomes> }
   claim is_target_for(@ground, @target) and are_true(@rows, @ground, :row)
   claim are_complete(@rows, @ground, :row)
@@ -98,12 +105,15 @@ fn Search.settle_rows(
   self,
   row: Int,
   presses: List<Edge>,
-  columns: [Outcomes],
+  take columns: List<Outcomes>,
   edit best: List<Edge>?,
+  edit searched: Searched,
 ) {
   proved require is_settled(@ground, @target, row, presses, columns)
   proved require if best is some(found) { leads_to(@ground, found, @target) }
   proved require every outcomes in columns { is_cheapest_first(outcomes) }
+  proved require has_no_better(@ground, @target, searched, best)
+  claim has_no_better(@ground, @target, searched, best)
   claim if best is some(found) { leads_to(@ground, found, @target) }
   claim if old best is some(known) { is_within(best, known.size) }
   claim every rival: List<Edge> {
@@ -119,7 +129,10 @@ fn Search.settle_rows(
     return
   }
 
+  branch = Branch { row, columns }
+  if searched.get(branch) is some(cost) and cost <= presses.size { return }
   for tried, outcome in @rows[row] {
+    invariant has_no_better(@ground, @target, searched, best)
     invariant every rival: List<Edge> {
       every i in 0..tried {
         if keeps_up(@ground, @target, rival, row, presses.size, columns)
@@ -146,7 +159,7 @@ fn Search.settle_rows(
       }
 
       proof settles_one_more(@ground, @target, row, presses, columns, outcome, remaining)
-      @settle_rows(row + 1, copy presses + outcome.presses, remaining, edit best)
+      @settle_rows(row + 1, copy presses + outcome.presses, remaining, edit best, edit searched)
     }
   }
 
@@ -157,6 +170,8 @@ fn Search.settle_rows(
   } by {
     misses_nothing(@rows[row], bends_of(@ground, :row, row), in_lane(rival, :row, row))
   }
+
+  searched[branch] = presses.size
 }
 
 // Keeps the columns' outcomes that give `row` its target. Returns none if a column has none left.

@@ -2,7 +2,7 @@
 //
 // Take any rival route that leads to the target. Each lane's list has the outcome that the rival
 // gives it, at no greater cost. So one branch of the search keeps up with the rival to the last
-// row, unless it's cut off by a route that's already as short.
+// row, unless it's cut off by a route that's already as short, or has been searched before.
 part of solver
 
 spec fn is_within(best: List<Edge>?, limit: Int) -> Bool {
@@ -99,6 +99,22 @@ spec fn keeps_up(
     and every column in 0..columns.size {
       can_copy(columns[column], ground, rival, :column, column)
     }
+}
+
+// No branch that has been searched leads to a shorter route than `best`.
+spec fn has_no_better(
+  ground: Floor,
+  target: Spread,
+  searched: Searched,
+  best: List<Edge>?,
+) -> Bool {
+  every branch, cost in searched {
+    every rival: List<Edge> {
+      if keeps_up(ground, target, rival, branch.row, cost, branch.columns) {
+        is_within(best, rival.size)
+      }
+    }
+  }
 }
 
 proof fn starts_level(ground: Floor, target: Spread, columns: [Outcomes]) {
