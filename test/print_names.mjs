@@ -4,9 +4,24 @@ import assert from "node:assert"
 import { mkdir, readdir, readFile, rm } from "node:fs/promises"
 import { join } from "node:path"
 import { until, withTab } from "./support/chromium.mjs"
+import { draws } from "./support/draws.mjs"
 
 const calmFloor = "00000-00000-00000.0000-0000-0000-0000.cFFF-Bccc-cFFF"
 const link = name => `/#puzzle.${Buffer.from(name).toString("base64url")}.${calmFloor}`
+
+// A name repeats one of these, between two others. Each is at most one character, and none is a
+// space, so every such name is allowed.
+const pieces = [
+  "", ".", "a", "/", "\\", "~", "?", "%", "鳥", "🇳🇱", "👩‍👩‍👧", "e" + "\u0301".repeat(40), "\u0301",
+]
+
+function drawnNames() {
+  const pick = draws()
+  return pieces.slice(1).flatMap(piece => [
+    piece.repeat(40),
+    pick(pieces) + piece.repeat(pick([1, 29, 30, 38])) + pick(pieces),
+  ])
+}
 
 await withTab(async tab => {
   // Returns the name of the one file that a button saves, and the title in its caption.
@@ -20,10 +35,13 @@ await withTab(async tab => {
     })
 
     assert(files.length === 1 && /^[^.].*\.svg$/s.test(files[0]), `"${name}" saved ${files}`)
+
+    // The name has to fit even when the folder already has it, and while it's being written.
+    assert(Buffer.byteLength(`${files[0]} (100).crdownload`) <= 255, `${files} is too long`)
     const path = join(tab.downloads, files[0])
-    const [, title] = (await readFile(path, "utf8")).match(/"italic">([^<]*)</)
+    const drawing = await readFile(path, "utf8")
     await rm(path)
-    return { file: files[0], title }
+    return { file: files[0], title: drawing.match(/"italic">([^<]*)</)[1] }
   }
 
   for (const [column, name] of ["Sea Wall", "...", "🇳🇱".repeat(32), "🇳🇱".repeat(40)].entries()) {
@@ -38,5 +56,11 @@ await withTab(async tab => {
       assert.equal(title, name)
       if (name === "Sea Wall") assert.equal(file, "sea-wall.svg")
     }
+  }
+
+  for (const name of drawnNames()) {
+    await tab.visit(link(name))
+    await tab.click("Save")
+    assert.equal((await savedBy("Save SVG", name)).title, name)
   }
 })

@@ -2,6 +2,7 @@
 // Links that were made to be slow each take the built page less than a second.
 import assert from "node:assert"
 import { withTab } from "./support/chromium.mjs"
+import { draws } from "./support/draws.mjs"
 
 const link = floor => `/#puzzle.SGVsbG8.${floor.join(".")}`
 const refusal = "This link doesn't hold a puzzle."
@@ -23,8 +24,7 @@ const slowest = [
 // A striped lane can end up in the most ways. With a target that allows many of them and is awkward
 // only near the bottom, the search has the most to try.
 function* drawnLinks(count) {
-  let seed = 1
-  const pick = choices => choices[(seed = seed * 48271 % 2147483647) % choices.length]
+  const pick = draws()
   const several = (size, make) => Array.from({ length: size }, (_, at) => make(at))
   while (count--) {
     const [common, plainRows] = [pick("FFcB"), pick([3, 4])]
