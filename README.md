@@ -77,6 +77,8 @@ Chromium. It needs Node 22.15 or later.
   save an entry, the dialog says so and it isn't added.
 - **Print** saves an entry's SVG. **Keep shaping** opens its floor as a new free-play pattern, with
   its presses to undo.
+- A print's file is named for its title, as in "sea-wall.svg", less any dots at the start and
+  anything past 200 bytes. If that leaves nothing, it's "pattern.svg". The caption has the whole name.
 - **Play** poses it as a puzzle, whose par is the fewest presses, however many you took. It keeps
   its own unfinished game and best score, as a journey puzzle does. An entry that's all fish would
   start out won, so it has no Play or link.
@@ -130,6 +132,7 @@ These always hold too:
   any tab.
 - Playing an entry or a link never changes a score or a kept game of the journey, the open sea or
   another entry, whatever its name.
+- Every allowed name prints to one SVG file.
 - No press changes the shape of a pinned creature.
 - Pinning or unpinning never changes the floor, the count or anything saved.
 
@@ -220,6 +223,8 @@ sent are only tested.
 - When an entry's game is recorded, the save is addressed to that entry's game and score
   (state/album.stet). That the right game and score get saved, and that neither the entry itself nor
   another's game or score is disturbed, are only tested.
+- The name that the page asks for a print's file ends in ".svg", and has at most 204 bytes
+  (art/print.stet). What the browser makes of it is only tested.
 - Remove acts only after a yes (app.stet). That it takes just the entry that it asked about, and
   that nothing else erases one, are only tested.
 
@@ -254,7 +259,8 @@ sent are only tested.
   place, and another is altered at every place (rules/link.tests).
 - That links which were made to be slow take the built page under a second (test/slow_links.mjs).
 - The print: that its sheet holds the floor at every size, that each creature is clipped to its own
-  outline, and that every part is there in all four color schemes.
+  outline, and that every part is there in all four color schemes. Chromium saves the prints of 28
+  names, most of them awkward (test/print_names.mjs).
 - All else that the page shows and does. Page tests read back the creatures, the chart, the target,
   the forecast, the hints and the cards, and try the keyboard.
 

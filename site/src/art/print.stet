@@ -25,6 +25,19 @@ pub fn caption_for(title: Str, presses: Int, is_won: Bool = false) -> Caption {
   Caption { title, detail: "Fish Into Birds, {detail}" }
 }
 
+// A file's name has at most 255 bytes, and a browser adds some of its own as it saves.
+const most_stem_bytes = 200
+
+// A browser drops the dots that a name begins with. If that's all there is, it takes the one in
+// ".svg" too.
+pub fn Caption.file_name(self) -> Text {
+  claim result.ends_with(".svg") and result.size <= 204
+
+  spelled = @title.lower_ascii().replace(" ", "-")
+  stem = spelled.trim_start_chars(ascii_set(".")).first_bytes(most_stem_bytes)
+  if stem.is_empty() { "pattern.svg" } else { "{stem}.svg" }
+}
+
 pub fn svg(ground: Floor, palette: Inks, caption: Caption) -> Text {
   (inset_x, inset_y) = (margin.x + breathing_room, margin.y + breathing_room)
   plate_width = F64(ground.width()) * tile_width + 2.0 * inset_x

@@ -145,3 +145,15 @@ test "every tag is closed, whatever the caption says" {
 test "each color scheme gives a different print" {
   expect Set.of(Scheme.all.map(scheme => svg(rough(4, 3), scheme.inks(), words))).size == 4
 }
+
+test "a file keeps an ordinary name, and only an awkward one is shortened or replaced" {
+  (title, file) = each(
+    ("Sea Wall", "sea-wall.svg"),
+    ("Wait...", "wait....svg"),
+    ("鳥".repeat(40)[..], "{"鳥".repeat(40)}.svg"[..]),
+    ("🇳🇱".repeat(32)[..], "{"🇳🇱".repeat(25)}.svg"[..]),
+    (".hidden", "hidden.svg"),
+    ("...", "pattern.svg"),
+  )
+  expect caption_for(title, 1).file_name() == file
+}

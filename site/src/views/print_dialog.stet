@@ -44,6 +44,5 @@ fn caption() -> Caption {
 
 pub fn download(ground: Floor, colors: Scheme, words: Caption) {
   drawing = print.svg(ground, colors.inks(), words)
-  name = words.title.lower_ascii().replace(" ", "-")
-  Files.download(File([drawing], "{name}.svg", type: "image/svg+xml"))
+  Files.download(File([drawing], words.file_name(), type: "image/svg+xml"))
 }
