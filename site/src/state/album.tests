@@ -61,6 +61,16 @@ test "an entry keeps its game and its best score, as a journey card does" {
   expect standings(tab) == ["Harbor", "2 / par 2"]
 }
 
+test "a reload opens the entry that was played last, even if it was already on the floor" {
+  first = open_with_harbor()
+  choose(first, "Harbor", "Play")
+  push(first, [nose])
+  _ = open_puzzle(3)
+  choose(first, "Harbor", "Play")
+  first.reload()
+  expect heading(first) == "Harbor 1"
+}
+
 test "an entry that's all fish says why it can't be played" {
   tab = open_puzzle(2)
   push(tab, ["Nose in row 1, column 1"])

@@ -2,7 +2,8 @@
 import random
 import test_tabs { BrowserTab, css, open_blank_tab, wait }
 import ../page_helpers {
-  add_as, attribute_of, choose, heading, kinds, open_page, open_puzzle, pick_puzzle, push, text_of,
+  add_as, attribute_of, choose, heading, kinds, open_page, open_puzzle, pick_puzzle, pin, pinned,
+  push, text_of,
 }
 
 with test_tabs
@@ -80,6 +81,17 @@ test "picking the game that's on the floor keeps its Redo" {
   pick_puzzle(tab, 2)
   tab.click(if tab.is_disabled("Redo") { "Undo" } else { "Redo" })
   expect heading(tab) == "Crosscurrent 2"
+}
+
+test "a reload opens the game that was picked last, even if it was already on the floor" {
+  first = open_puzzle(2)
+  push(first, ["Nose in row 2, column 1", "Undo"])
+  pin(first, 1, 1)
+  _ = open_puzzle(3)
+  pick_puzzle(first, 2)
+  expect not first.is_disabled("Redo") and pinned(first) == ["Row 1, column 1"]
+  first.reload()
+  expect heading(first) == "Crosscurrent 0"
 }
 
 test "two tabs on different puzzles both keep their games" {
