@@ -431,7 +431,7 @@ fn Model.take_step(edit self, tab: BrowserTab, step: Step, row: Int) {
         none => expect heading(tab) == "{journey_titles[place]} 0" and kinds(tab) == "f".repeat(12)
       }
 
-      if seen(tab) != before { @last = seen(tab) }
+      @last = seen(tab)
     }
     :deal(size) => {
       push(tab, ["Puzzles", sizes[size]])

@@ -94,7 +94,7 @@ fn Model.take_step(edit self, tab: BrowserTab, side: Int, step: Step) {
       tab.press("r")
       @move_to(side, [], is_leaving: true)
     }
-    :puzzle => if seat.floor().chosen != :journey(1) {
+    :puzzle => {
       pick_puzzle(tab, 2)
       @hear(side, seat_at(Position { chosen: :journey(1) }), is_leaving: true)
     }

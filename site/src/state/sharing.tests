@@ -69,11 +69,10 @@ fn Model.press(edit self, tab: BrowserTab, place: Place, edge: Str) {
   if position(tab, place) != before { @hear_move(tab, place) }
 }
 
-// Picking the very game that's on the floor opens nothing, but following a link always does.
-fn Model.hear_opening(edit self, tab: BrowserTab, before: Position, place: Place) {
+fn Model.hear_opening(edit self, tab: BrowserTab, place: Place) {
   now = position(tab, place)
   expect now == (@kept.get(place) else Position { place })
-  if now != before or place is :link(_) { @last = now }
+  @last = now
 }
 
 type Step = press | stray | undo | restart | journey | add | play | follow | remove | reload
@@ -102,7 +101,7 @@ fn Model.take_step(
     }
     :journey => {
       pick_puzzle(tab, 2)
-      @hear_opening(tab, before, :journey)
+      @hear_opening(tab, :journey)
       return :journey
     }
     :add => {
@@ -116,12 +115,12 @@ fn Model.take_step(
     }
     :play => if card is some(at) {
       push(tab, ["Album", css(".entry:nth-child({at + 1}) button", text: "Play")])
-      @hear_opening(tab, before, :entry(@album[at].0))
+      @hear_opening(tab, :entry(@album[at].0))
       return :entry(@album[at].0)
     }
     :follow => {
       tab.visit(calm_link(title, designs[pick].target))
-      @hear_opening(tab, before, :link(pick))
+      @hear_opening(tab, :link(pick))
       return :link(pick)
     }
     :remove => if card is some(at) {
