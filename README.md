@@ -38,7 +38,8 @@ Chromium. It needs Node 22.15 or later.
 - The browser keeps those games and your best scores on the journey, and all tabs share them. Where
   two tabs play the same puzzle or size, the latest press, Undo, Redo or Restart decides what's
   kept. Opening a puzzle or reloading changes no kept game. The page opens on the game that you
-  played or opened last.
+  played or opened last. Choosing the game that's on the floor counts as opening it, and keeps its
+  Undo, Redo and pins.
 - A free-play pattern isn't dropped. The last one that you left or restarted, in any tab, is under
   **Puzzles**, as "Back to your pattern", with exactly the floor and the count that it had then.
   Leaving another takes its place, so add any that you want for good to the album.

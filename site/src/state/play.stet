@@ -32,7 +32,11 @@ pub fn open(wanted: Choice) {
   opening = progress.opening(wanted)
 
   // Opening the game that's already on the floor doesn't throw its Undo and Redo away.
-  if opening != @bookmark { reopen(opening) }
+  if opening == @bookmark {
+    progress.record_step(pattern.Step { cause: :opening, from: @bookmark, to: @bookmark })
+  } else {
+    reopen(opening)
+  }
 }
 
 pub fn reopen(saved: Bookmark) {
