@@ -1,0 +1,44 @@
+import test_tabs { BrowserTab, css }
+import ../page_helpers { choose, open_page, open_with_harbor, pick_puzzle, push, text_of }
+
+with test_tabs
+
+const nose = "Nose in row 2, column 1"
+
+// What a card says of its score, and its stars.
+fn record_on(tab: BrowserTab, dialog: Str, card: Str) -> (Text, Int) {
+  tab.click(dialog)
+  shown = (text_of(tab, "{card} .record"), tab.count(css("{card} .earned")))
+  tab.click("Close")
+  shown
+}
+
+fn journey_record(tab: BrowserTab, number: Int) -> (Text, Int) {
+  record_on(tab, "Puzzles", ".puzzle:nth-child({number})")
+}
+
+// Leaves the tab playing Harbor, whose par is 2.
+fn open_harbor_with(best: Int) -> BrowserTab {
+  tab = open_with_harbor()
+  [key] = tab.stored_keys(:local).filter(key => key.starts_with("album/")) else panic("no entry")
+  tab.store(:local, key.replace("album/", "standing/"), "\{\"best\":{best}}")
+  choose(tab, "Harbor", "Play")
+  tab
+}
+
+test "a saved best below par is no score on the journey, and a win replaces it" {
+  tab = open_page()
+  tab.store(:local, "scores", `{"best":{"Crosscurrent":-4,"Breakwater":3}}`)
+  tab.reload()
+  expect journey_record(tab, 2) == ("par 2", 0) and journey_record(tab, 3) == ("3 / par 2", 2)
+  pick_puzzle(tab, 2)
+  push(tab, [nose, "Fin in row 3, column 2"])
+  expect journey_record(tab, 2) == ("2 / par 2", 3) and journey_record(tab, 3) == ("3 / par 2", 2)
+}
+
+test "a saved best below par is no score in the album, and a win replaces it" {
+  tab = open_harbor_with(-4)
+  expect record_on(tab, "Album", ".entry") == ("par 2", 0)
+  push(tab, [nose, "Fin in row 3, column 1"])
+  expect record_on(tab, "Album", ".entry") == ("2 / par 2", 3)
+}
