@@ -18,6 +18,11 @@ pub fn Standing.record(edit self, played: Game) {
   // Playing again never costs the player the score that they had.
   claim if old @best is some(before) { @best is some(after) and after <= before }
 
+  // Whatever was saved, a win leaves a score that some game could have had.
+  claim if played.is_won() and played.goal is some(goal) and count >= goal.par {
+    @best is some(after) and goal.par <= after <= count
+  }
+
   @presses = played.presses
   if played.is_won() { @best = min(@presses.size, @best else @presses.size) }
 }

@@ -42,3 +42,20 @@ test "a saved best below par is no score in the album, and a win replaces it" {
   push(tab, [nose, "Fin in row 3, column 1"])
   expect record_on(tab, "Album", ".entry") == ("2 / par 2", 3)
 }
+
+test "whatever best is saved, a card shows only a score that a game could have had" {
+  (best, before, after) = each(
+    (-9_000_000_000, "par 2", "3 / par 2"),
+    (0, "par 2", "3 / par 2"),
+    (1, "par 2", "3 / par 2"),
+    (2, "2 / par 2", "2 / par 2"),
+    (4, "4 / par 2", "3 / par 2"),
+  )
+  tab = open_harbor_with(best)
+  tab.store(:local, "scores", "\{\"best\":\{\"Crosscurrent\":{best}}}")
+  expect record_on(tab, "Album", ".entry").0 == before and journey_record(tab, 2).0 == before
+  push(tab, ["Nose in row 2, column 3", nose, "Fin in row 3, column 1"])
+  pick_puzzle(tab, 2)
+  push(tab, ["Undo", "Fin in row 3, column 2"])
+  expect record_on(tab, "Album", ".entry").0 == after and journey_record(tab, 2).0 == after
+}
