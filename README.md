@@ -47,6 +47,7 @@ Chromium. It needs Node 22.15 or later.
   - The pattern that was played last also counts as left once another tab plays or opens a game.
     Where one step leaves two different patterns, the one on that tab's own floor is kept.
   - A tab that has only fallen behind another on the same pattern doesn't erase the later presses.
+- A saved best that's below par counts as no score, on the journey and in the album.
 - If the browser can't save, the page says so and play goes on. Games are then kept only until the
   tab is reloaded or closed.
 
@@ -187,8 +188,9 @@ These are in rules/pins.stet.
 
 ### Scores and kept games
 
-- Recording a win keeps the lower of that puzzle's old score and the new one (rules/scores.stet,
-  rules/standing.stet). On the journey, no other puzzle gains, loses or changes a score.
+- Recording a win keeps the lower of that puzzle's old score and the new one, where an old one below
+  par counts as none (rules/scores.stet, rules/standing.stet). On the journey, no other puzzle
+  gains, loses or changes a score. That a card hides a score below par is only tested.
 - Recording a game replaces the one for its journey puzzle or its size of open sea, and no other.
   Recording free play, an entry or a link replaces none of those (rules/shelf.stet).
 - A journey puzzle's or an entry's game is offered back exactly when it has a press and isn't won.

@@ -4,17 +4,30 @@ import json { Json }
 pub data Scores { best: Map<Text, Int> = Map() }
 pub Scores is Json
 
-pub fn Scores.record(edit self, title: Str, presses: Int) {
-  claim @best.get(title) == min(presses, (old @best).get(title) else presses)
+// No game can beat par, so a saved best that does has been damaged, and counts as no score.
+pub fn counted(saved: Int?, par: Int) -> Int? {
+  claim (result is not none) == (saved is some(best) and best >= par)
+  claim result is none or result == saved
+
+  if (try saved) < par { none } else { saved }
+}
+
+pub fn Scores.record(edit self, title: Str, presses: Int, par: Int) {
+  claim @best.get(title) == min(presses, counted((old @best).get(title), par) else presses)
 
   // Playing again never costs the player a score that they had.
-  claim every other, before in old @best { @best.get(other) is some(after) and after <= before }
+  claim every other, before in old @best {
+    if other != title or before >= par { @best.get(other) is some(after) and after <= before }
+  }
+
+  // Whatever was saved, a win leaves a score that some game could have had.
+  claim if presses >= par { @best.get(title) is some(after) and par <= after <= presses }
 
   // A win on one puzzle neither gives another a score nor changes the one that it has.
   claim every other: Text {
     if other != title { @best.get(other) == (old @best).get(other) }
   }
 
-  if @best.get(title) is some(known) and known <= presses { return }
+  if counted(@best.get(title), par) is some(known) and known <= presses { return }
   @best[title] = presses
 }

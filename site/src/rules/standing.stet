@@ -4,6 +4,7 @@ import ./bookmark { Bookmark }
 import ./choice { Choice }
 import ./game { Game }
 import ./grid { Edge }
+import ./scores
 
 // `presses` is the game that was played last, finished or not.
 pub data Standing { presses: List<Edge> = [], best: Int? = none }
@@ -12,11 +13,12 @@ pub Standing is Json { is_saved = true }
 // This is for a game that has just had a press, an Undo, a Redo or a Restart.
 pub fn Standing.record(edit self, played: Game) {
   spec count = played.presses.size
+  spec had = if played.goal is some(goal) { scores.counted(old @best, goal.par) } else { old @best }
   claim @presses == played.presses
-  claim if played.is_won() { @best == min(count, old @best else count) } else { @best == old @best }
+  claim if played.is_won() { @best == min(count, had else count) } else { @best == old @best }
 
   // Playing again never costs the player the score that they had.
-  claim if old @best is some(before) { @best is some(after) and after <= before }
+  claim if had is some(before) { @best is some(after) and after <= before }
 
   // Whatever was saved, a win leaves a score that some game could have had.
   claim if played.is_won() and played.goal is some(goal) and count >= goal.par {
@@ -24,7 +26,9 @@ pub fn Standing.record(edit self, played: Game) {
   }
 
   @presses = played.presses
-  if played.is_won() { @best = min(@presses.size, @best else @presses.size) }
+  if played.is_won() and played.goal is some(goal) {
+    @best = min(@presses.size, scores.counted(@best, goal.par) else @presses.size)
+  }
 }
 
 // As on the journey, a game is kept if it has a press and isn't won.

@@ -117,8 +117,8 @@ fn finish_move(cause: Cause, before: Game) {
 fn save(step: pattern.Step) {
   progress.record_step(step)
   if @chosen is :entry(id, _) { album.record(id, @current) }
-  if @chosen is :journey(_) and @current.is_won() {
-    progress.record_win(@posed.title, @current.presses.size)
+  if @chosen is :journey(_) and @current.is_won() and @current.goal is some(goal) {
+    progress.record_win(@posed.title, @current.presses.size, goal.par)
   }
 }
 

@@ -75,6 +75,6 @@ pub fn record_step(step: Step) {
   album.save_held()
 }
 
-pub fn record_win(title: Str, presses: Int) {
-  @saved_scores.change(it => it.record(title, presses))
+pub fn record_win(title: Str, presses: Int, par: Int) {
+  @saved_scores.change(it => it.record(title, presses, par))
 }

@@ -1,11 +1,12 @@
 import ../rules/bookmark { Bookmark }
 import ../rules/game
+import ../rules/scores
 import ./score { StarRow }
 
 // A puzzle's best score and its unfinished game, for its card.
 pub view Record(par: Int, best: Int?, kept: Bookmark?) {
   <span class="record">
-    if best is some(presses) {
+    if scores.counted(best, par) is some(presses) {
       <StarRow earned={game.stars(presses, par)}/>
       <span class="best">"{presses} / par {par}"</span>
     } else {
