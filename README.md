@@ -74,6 +74,11 @@ Chromium. It needs Node 22.15 or later.
   has 1 to 40 characters, and may repeat. A character is what a reader sees as one, such as an emoji
   or an accented letter, but a name of over 4,000 bytes, which takes heaps of accents, is refused.
   The name is only for the album, and "Save SVG" uses the game's title.
+- A name that's only spaces and invisible characters is shown as "Untitled", on the page and in
+  prints. It's accepted, saved and sent as it is, and the Name field starts with it as it is. Those
+  characters are Unicode's White_Space, its controls (Cc), its Default_Ignorable_Code_Point (such as
+  zero-width spaces, joiners, direction marks, variation selectors and Hangul fillers), the blank
+  Braille cell U+2800, and U+FFF9 to U+FFFC.
 - The album holds 30 entries, newest first, and all tabs share it. It refuses a game whose starting
   and finished floors are an entry's, edge for edge, and names that entry. If the browser can't
   save an entry, the dialog says so and it isn't added.
@@ -260,6 +265,7 @@ sent are only tested.
   Other tests try damaged entries, a full storage and a full album.
 - That links read back and fit in 200 characters. The longest with plain letters is cut at every
   place, and another is altered at every place (rules/link.tests).
+- That an invisible name is shown as "Untitled", and is saved and sent as it is (state/naming.tests).
 - That links which were made to be slow take the built page under a second (test/slow_links.mjs).
 - The print: that its sheet holds the floor at every size, that each creature is clipped to its own
   outline, and that every part is there in all four color schemes. Chromium saves the prints of 28

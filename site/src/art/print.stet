@@ -3,6 +3,7 @@ import markup
 import unicode
 import ../rules/floor { Floor }
 import ../rules/grid { Tile }
+import ../rules/name
 import ./figure { Mark }
 import ./inks { Inks }
 import ./outline { margin, tile_height, tile_width }
@@ -22,7 +23,7 @@ pub data Caption { title: Text, detail: Text }
 pub fn caption_for(title: Str, presses: Int, is_won: Bool = false) -> Caption {
   count = presses.with_noun("press", "presses")
   detail = if is_won { "matched in {count}" } else { "after {count}" }
-  Caption { title, detail: "Fish Into Birds, {detail}" }
+  Caption { title: name.shown(title), detail: "Fish Into Birds, {detail}" }
 }
 
 // A file's name has at most 255 bytes, and a browser adds some of its own as it saves.

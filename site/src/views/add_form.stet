@@ -21,7 +21,7 @@ pub view AddForm(scheme: Scheme) {
       return
     }
 
-    @outcome = "Added “{added.name}” to your album."
+    @outcome = "Added “{name.shown(added.name)}” to your album."
   }
 
   <form on.submit={add()}>
@@ -39,7 +39,7 @@ fn reason(refusal: Refusal) -> Text {
   match refusal {
     :no_press => "A game needs a press before it can be added."
     :bad_name => "A name needs 1 to {name.most_characters} characters."
-    :repeats(twin) => "Your album already has this pattern, as “{twin}”."
+    :repeats(twin) => "Your album already has this pattern, as “{name.shown(twin)}”."
     :full => "Your album is full, at {entry.most_entries}. Remove an entry to make room."
   }
 }

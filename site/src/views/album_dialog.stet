@@ -7,6 +7,7 @@ import ../rules/challenge { Challenge }
 import ../rules/chart { Kind }
 import ../rules/choice { Choice }
 import ../rules/entry { Entry }
+import ../rules/name
 import ../state/album
 import ../state/links
 import ../state/play
@@ -23,7 +24,7 @@ pub view AlbumDialog(on.close) {
     skip if running
 
     detail = "Its unfinished game and its best score go with it."
-    question = "Remove “{listed.name}”?"
+    question = "Remove “{name.shown(listed.name)}”?"
     if await dialog.confirm(question, detail: detail, accept: "Remove", is_destructive: true) {
       album.remove(listed.id)
       @entries = album.entries()
@@ -55,6 +56,7 @@ view Card(listed: Entry, on.leave, on.remove) {
     on.outside_change: @standing = album.standing_of(listed.id),
   )
 
+  live title = name.shown(listed.name)
   live challenge = listed.challenge()
   live finish = listed.finish()
   live census = Kind.all.map(kind => chart.count(@finish, kind).with_noun(kind.noun, kind.plural))
@@ -91,7 +93,7 @@ view Card(listed: Entry, on.leave, on.remove) {
   }
 
   <li class="entry">
-    <h3 class="given-name">{listed.name}</h3>
+    <h3 class="given-name">{@title}</h3>
     <Picture
       ground={@finish}
       palette={listed.scheme.inks()}
@@ -108,7 +110,7 @@ view Card(listed: Entry, on.leave, on.remove) {
     } else {
       <p class="muted standing">"It's all fish, so there's no puzzle to play or send."</p>
     }
-    <div class="row actions" role="group" aria-label={listed.name}>
+    <div class="row actions" role="group" aria-label={@title}>
       if @challenge is some(made) {
         <button class="small primary" on.click={pose(:entry(listed.id, made))}>"Play"</button>
         <button class="small" on.click={copy_link(made)}>"Copy link"</button>
@@ -120,7 +122,7 @@ view Card(listed: Entry, on.leave, on.remove) {
     if @address is some(text) {
       <textarea
         class="address"
-        aria-label="Link to {listed.name}"
+        aria-label="Link to {@title}"
         readonly
         autofocus
         value={text}

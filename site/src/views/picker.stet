@@ -2,6 +2,7 @@
 import ../rules/bookmark { Bookmark }
 import ../rules/choice { Choice, Place }
 import ../rules/journey
+import ../rules/name
 import ../rules/open_sea { Depth }
 import ../state/play
 import ../state/progress
@@ -60,7 +61,7 @@ pub view Picker(on.close) {
           <h3>"Shared puzzle"</h3>
           <p class="muted">"One is kept, from its first press until it's won."</p>
           <button on.click={go_back(kept)}>
-            <span class="given-name">"Back to {kept.chosen.puzzle().title}"</span>
+            <span class="given-name">"Back to {name.shown(kept.chosen.puzzle().title)}"</span>
           </button>
         </section>
       }

@@ -1,6 +1,7 @@
 // How the game is going, and how it went.
 import icons { Icon }
 import ../rules/game { Goal }
+import ../rules/name
 import ../state/dialogs
 import ../state/play
 
@@ -8,7 +9,7 @@ pub view Scoreboard() {
   <header class="scoreboard">
     <div>
       <p class="eyebrow">{play.chosen.caption()}</p>
-      <h2 class="title given-name">{play.posed.title}</h2>
+      <h2 class="title given-name">{name.shown(play.posed.title)}</h2>
     </div>
     <dl>
       <div><dt>"Presses"</dt><dd class="presses">{play.current.presses.size}</dd></div>
