@@ -43,7 +43,7 @@ Chromium. It needs Node 22.15 or later.
 - A free-play pattern isn't dropped. The last one that you left or restarted, in any tab, is under
   **Puzzles**, as "Back to your pattern", with exactly the floor and the count that it had then.
   Leaving another takes its place, so add any that you want for good to the album.
-  - Leaving a floor with no press changes nothing that's kept. Nor does a reload.
+  - Leaving a floor with no press changes nothing that's kept. Nor does a reload or a refused link.
   - The pattern that was played last also counts as left once another tab plays or opens a game.
     Where one step leaves two different patterns, the one on that tab's own floor is kept.
   - A tab that has only fallen behind another on the same pattern doesn't erase the later presses.
@@ -85,7 +85,8 @@ Chromium. It needs Node 22.15 or later.
 - **Print** saves an entry's SVG. **Keep shaping** opens its floor as a new free-play pattern, with
   its presses to undo.
 - A print's file is named for its title, as in "sea-wall.svg", less any dots at the start and
-  anything past 200 bytes. If that leaves nothing, it's "pattern.svg". The caption has the whole name.
+  anything past 200 bytes. If that leaves nothing, it's "pattern.svg". The caption has the whole
+  title.
 - **Play** poses it as a puzzle, whose par is the fewest presses, however many you took. It keeps
   its own unfinished game and best score, as a journey puzzle does. An entry that's all fish would
   start out won, so it has no Play or link.
@@ -231,8 +232,8 @@ sent are only tested.
 - When an entry's game is recorded, the save is addressed to that entry's game and score
   (state/album.stet). That the right game and score get saved, and that neither the entry itself nor
   another's game or score is disturbed, are only tested.
-- The name that the page asks for a print's file ends in ".svg", and has at most 204 bytes
-  (art/print.stet). What the browser makes of it is only tested.
+- The file name that's made from a title ends in ".svg", and has at most 204 bytes (art/print.stet).
+  That a print is saved under it, and what the browser makes of it, are only tested.
 - Remove acts only after a yes (app.stet). That it takes just the entry that it asked about, and
   that nothing else erases one, are only tested.
 
@@ -265,7 +266,8 @@ sent are only tested.
   Other tests try damaged entries, a full storage and a full album.
 - That links read back and fit in 200 characters. The longest with plain letters is cut at every
   place, and another is altered at every place (rules/link.tests).
-- That an invisible name is shown as "Untitled", and is saved and sent as it is (state/naming.tests).
+- That an invisible name is shown as "Untitled", and is saved and sent as it is
+  (state/naming.tests).
 - That links which were made to be slow take the built page under a second (test/slow_links.mjs).
 - The print: that its sheet holds the floor at every size, that each creature is clipped to its own
   outline, and that every part is there in all four color schemes. Chromium saves the prints of 28
@@ -289,7 +291,7 @@ an entry's own presses show its target to be reachable is checked each time that
 
 It's in site/src. rules/ has the game and art/ has the drawings, both as plain functions with no vars
 or views. state/ has what the page knows, and views/ has what it shows. The solver's lemmas are in
-rules/proofs/.
+rules/proofs/. The scripts in test/ open the built site in Chromium.
 
 The page uses Stet's look, icons, dialog, tooltips, shortcuts and extra/undo. It leaves these parts:
 

@@ -12,7 +12,8 @@ const link = name => `/#puzzle.${Buffer.from(name).toString("base64url")}.${calm
 // A name repeats one of these, between two others. Each is at most one character, and none is a
 // space, so every such name is allowed.
 const pieces = [
-  "", ".", "a", "/", "\\", "~", "?", "%", "鳥", "🇳🇱", "👩‍👩‍👧", "e" + "\u0301".repeat(40), "\u0301",
+  "", ".", "a", "/", "\\", "~", "?", "%",
+  "鳥", "🇳🇱", "👩‍👩‍👧", "e" + "\u0301".repeat(40), "\u0301",
 ]
 
 function drawnNames() {
@@ -44,7 +45,8 @@ await withTab(async tab => {
     return { file: files[0], title: drawing.match(/"italic">([^<]*)</)[1] }
   }
 
-  for (const [column, name] of ["Sea Wall", "...", "🇳🇱".repeat(32), "🇳🇱".repeat(40)].entries()) {
+  const names = ["Sea Wall", "...", "🇳🇱".repeat(32), "🇳🇱".repeat(40)]
+  for (const [column, name] of names.entries()) {
     await tab.visit(link(name))
     await tab.click(`Nose in row 2, column ${column + 1}`)
     for (const label of ["Save", "Add to album", "Close", "Album"]) await tab.click(label)

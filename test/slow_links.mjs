@@ -24,13 +24,14 @@ const slowest = [
 // A striped lane can end up in the most ways. With a target that allows many of them and is awkward
 // only near the bottom, the search has the most to try.
 function* drawnLinks(count) {
+  const stripes = ["10101010", "10101010", "01010101", "10100101", "00101010"]
   const pick = draws()
   const several = (size, make) => Array.from({ length: size }, (_, at) => make(at))
   while (count--) {
     const [common, plainRows] = [pick("FFcB"), pick([3, 4])]
     const kind = row => row < plainRows ? common : pick(common + common + "FcB")
     yield link([
-      several(5, () => pick(["10101010", "10101010", "01010101", "10100101", "00101010"])).join("-"),
+      several(5, () => pick(stripes)).join("-"),
       several(7, () => "000000").join("-"),
       several(5, row => several(7, () => kind(row)).join("")).join("-"),
     ])

@@ -15,7 +15,8 @@ async function serve(site) {
     const { pathname } = new URL(request.url, "http://localhost")
     const file = join(site, pathname === "/" ? "index.html" : pathname)
     const body = await readFile(file).catch(() => null)
-    response.writeHead(body ? 200 : 404, { "content-type": types[extname(file)] ?? "image/svg+xml" })
+    const type = types[extname(file)] ?? "image/svg+xml"
+    response.writeHead(body ? 200 : 404, { "content-type": type })
     response.end(body)
   })
 
@@ -59,8 +60,8 @@ async function openTab(send, origin, downloads) {
 
     async run(code, ...values) {
       const expression = `(${code})(...${JSON.stringify(values)})`
-      const options = { returnByValue: true, userGesture: true }
-      const { result, exceptionDetails } = await call("Runtime.evaluate", { expression, ...options })
+      const request = { expression, returnByValue: true, userGesture: true }
+      const { result, exceptionDetails } = await call("Runtime.evaluate", request)
       if (exceptionDetails) throw new Error(exceptionDetails.exception.description)
       return result.value
     },
