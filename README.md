@@ -14,12 +14,6 @@ Chromium. It needs Node 22.15 or later.
     stet prove          # proves the claims
     stet release        # writes the site to site/dist
 
-## Open questions
-
-- Has a tab "only fallen behind" on a pattern once you've used Undo there? The page takes it that it
-  hasn't, since that Undo is your latest word on the pattern. So if you then leave, that floor is
-  kept, and the later presses are only in the other tab until it leaves too.
-
 ## How to play
 
 - Click or tap a bump. Point at it first to see how far its push would go. With a keyboard, Tab to
@@ -47,6 +41,7 @@ Chromium. It needs Node 22.15 or later.
   - The pattern that was played last also counts as left once another tab plays or opens a game.
     Where one step leaves two different patterns, the one on that tab's own floor is kept.
   - A tab that has only fallen behind another on the same pattern doesn't erase the later presses.
+    After an Undo, a tab hasn't only fallen behind, so leaving then keeps that tab's own floor.
 - A saved best that's below par counts as no score, on the journey and in the album.
 - If the browser can't save, the page says so and play goes on. Games are then kept only until the
   tab is reloaded or closed.
@@ -101,6 +96,7 @@ Chromium. It needs Node 22.15 or later.
 - It opens as a "Shared puzzle", which has no best score. One is kept, like one more size of open
   sea, and its link or "Back to" under **Puzzles** resumes it. The link leaves the address bar once
   it's followed, so a reload opens the game that you played or opened last.
+- Following the link of the game that's on the floor keeps its pins, but not its Redo.
 - A link is refused if it's cut short or unreadable, if its name breaks the rule above, if its floor
   isn't 4 to 7 wide, 3 to 5 high and all fish, or if its target is all fish or can't be reached. The
   page says so, opens your last game and changes nothing that's saved.
