@@ -190,3 +190,27 @@ test "shaping an entry again keeps the last pattern, though that's only one pres
   push(tab, ["Puzzles", "Back to your pattern"])
   expect heading(tab) == "Your Own Pattern 4"
 }
+
+test "Keep shaping leaves a pattern of its own, even with no new press" {
+  tab = open_with_harbor()
+  push(tab, ["Puzzles", "New school", css("#edge-row-1-1")])
+  choose(tab, "Harbor", "Keep shaping")
+  tab.click("Puzzles")
+  expect tab.is_visible("Back to your pattern")
+  push(tab, [css(".puzzle:nth-child(4)"), "Puzzles", "Back to your pattern", "Puzzles"])
+  expect heading(tab) == "Your Own Pattern 3" and kinds(tab) == "cfff" + "bccc" + "cfff"
+  expect not tab.is_visible("Back to your pattern")
+}
+
+test "an entry that's removed during its game can be won after a reload, and leaves nothing" {
+  tab = open_with_harbor()
+  choose(tab, "Harbor", "Play")
+  push(tab, [nose])
+  remove_entry(tab, "Harbor")
+  tab.reload()
+  expect tab.texts(css(".eyebrow, .title, .presses, .par"))
+    == ["From your album", "Harbor", "1", "2"]
+  push(tab, [fin])
+  expect tab.count(css(".victory .earned")) == 3 and in_album(tab).is_empty()
+  expect not tab.stored_keys(:local).any(key => key.cut('/').0 is "album" | "standing")
+}

@@ -293,6 +293,30 @@ test "all that the version before the album saved is still there" {
   expect heading(tab) == "Your Own Pattern 1"
 }
 
+test "games that were each saved with \"knows_shelf\" open, and only the bookmark's counts" {
+  harbor = `{"shared":"puzzle.SGFyYm9y.00000-00000-00000.0000-0000-0000-0000.cFFF-Bccc-cFFF"}`
+  press = `"presses":[{"axis":"row","lane":1,"at":1}]`
+  tab = open_with(`{"chosen":{"journey":1},"presses":[` + nose + `],"knows_shelf":true}`)
+  tab.store(
+    :local,
+    "shelf",
+    `{"games":[{"chosen":{"journey":2},` + press + `,"knows_shelf":false}]}`,
+  )
+  tab.store(:local, "pattern", `{"chosen":{"free_play":7},` + press + `,"knows_shelf":true}`)
+  tab.store(:local, "shared", `{"chosen":` + harbor + `,"presses":[],"knows_shelf":false}`)
+  tab.reload()
+  expect heading(tab) == "Crosscurrent 1" and in_progress(tab) == ["3. In progress: 1 press"]
+  push(tab, ["Puzzles", "Back to your pattern"])
+  expect heading(tab) == "Your Own Pattern 1"
+  push(tab, ["Puzzles", "Back to Harbor"])
+  expect heading(tab) == "Harbor 0"
+  pick_puzzle(tab, 3)
+  expect heading(tab) == "Breakwater 1"
+  expect tab.stored(:local, "bookmark")
+    == `{"chosen":{"journey":2},` + press + `,"knows_shelf":true}`
+  expect tab.stored_keys(:local).sorted() == ["bookmark", "pattern", "shared", "shelf"]
+}
+
 test "the last version's game is judged by the presses that the rules take" {
   (presses, notes) = each(
     ([refused, nose][..], "2. In progress: 1 press"),
@@ -366,6 +390,21 @@ test "a shelf that can't be read keeps nothing, and play goes on" {
   push(tab, ["Nose in row 2, column 1"])
   tab.reload()
   expect in_progress(tab) == ["1. In progress: 1 press"]
+}
+
+test "scores that can't be read are lost together, and the kept games stay" {
+  tab = open_puzzle(3)
+  push(tab, ["Nose in row 2, column 2"])
+  tab.store(:local, "scores", `{"best":{"First Flight":1,"Crosscurrent":3}`)
+  tab.reload()
+  tab.click("Puzzles")
+  expect tab.count(css(".best")) == 0
+  tab.click("Close")
+  expect in_progress(tab) == ["3. In progress: 1 press"]
+  push(tab, ["Fin in row 3, column 3"])
+  tab.reload()
+  tab.click("Puzzles")
+  expect tab.texts(css(".record"))[..3] == ["par 1", "par 2", "2 / par 2"]
 }
 
 // The model goes by the ticket's words and what the tabs show, and calls none of the page's rules.

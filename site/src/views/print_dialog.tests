@@ -1,5 +1,5 @@
 import test_tabs { css }
-import ../page_helpers { attribute_of, open_page, push }
+import ../page_helpers { attribute_of, open_page, open_puzzle, pick_puzzle, push }
 
 with test_tabs
 
@@ -46,4 +46,21 @@ test "the preview has each creature in its place, in the colors that were picked
   expect attribute_of(tab, ".print svg", "viewBox") == attribute_of(tab, ".board", "viewBox")
   expect attribute_of(tab, ".print svg > g:nth-child(8)", "transform") == "translate(360 96)"
   expect attribute_of(tab, ".print svg > g:nth-child(8) .body", "fill").starts_with("#2c56b0")
+}
+
+test "a print has the game's title and not the typed name, and the colors last until a reload" {
+  tab = open_puzzle(2)
+  push(tab, ["Nose in row 2, column 1", "Save", "Dusk"])
+  tab.type("Name", "Harbor")
+  push(tab, ["Save SVG", "Close"])
+  [file] = tab.downloads() else panic("there should be one download")
+  expect file.name == "crosscurrent.svg"
+  expect file.text().contains(">Crosscurrent<") and file.text().contains("after 1 press<")
+
+  pick_puzzle(tab, 3)
+  tab.click("Save")
+  expect tab.attribute("Dusk", "aria-pressed") == "true" and tab.value("Name") == "Breakwater"
+  tab.reload()
+  tab.click("Save")
+  expect tab.attribute("Tide", "aria-pressed") == "true"
 }

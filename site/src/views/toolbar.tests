@@ -1,5 +1,5 @@
 import test_tabs { wait }
-import ../page_helpers { kinds, open_page, push, text_of }
+import ../page_helpers { heading, kinds, open_page, open_puzzle, push, text_of }
 
 with test_tabs
 
@@ -31,4 +31,13 @@ test "Undo takes back a win, but doesn't reach into the last puzzle" {
   push(tab, ["Redo"])
   tab.click("Next puzzle")
   expect tab.is_disabled("Undo")
+}
+
+test "Ctrl+Z undoes, and Ctrl+Shift+Z redoes" {
+  tab = open_puzzle(2)
+  push(tab, ["Nose in row 2, column 1", "Nose in row 3, column 1"])
+  tab.press("ctrl+z")
+  expect heading(tab) == "Crosscurrent 1"
+  tab.press("ctrl+shift+z")
+  expect heading(tab) == "Crosscurrent 2"
 }
