@@ -1,11 +1,6 @@
 // Which free-play pattern is kept, as the tabs leave theirs.
 import ./bookmark { Bookmark }
-
-// A move is a press, a Redo or a Restart.
-pub type Cause = opening | move | undo
-
-// One tab's game, before and after something that the player did there.
-pub data Step { cause: Cause, from: Bookmark, to: Bookmark }
+import ./step { Step }
 
 // Whether this is a pattern of the player's own, with a press that `latest` doesn't have.
 fn is_lost_under(game: Bookmark, latest: Bookmark) -> Bool {
@@ -15,7 +10,7 @@ fn is_lost_under(game: Bookmark, latest: Bookmark) -> Bool {
 }
 
 // An Undo changes a pattern, and doesn't leave it.
-fn Step.leaves_pattern(self) -> Bool { @cause != :undo and is_lost_under(@from, @to) }
+fn leaves_pattern(step: Step) -> Bool { step.cause != :undo and is_lost_under(step.from, step.to) }
 
 // The floors that a tab has taken presses back from, since it opened its game. They tell a tab that
 // has undone some presses from one that never had them.
@@ -39,16 +34,16 @@ pub fn to_keep(step: Step, last: Bookmark, kept: Bookmark, taken_back: TakenBack
   spec now = result else kept
 
   // The pattern that this tab leaves is kept with all its presses, whatever another tab has.
-  claim if step.leaves_pattern() { now.includes(step.from) }
+  claim if leaves_pattern(step) { now.includes(step.from) }
 
   // It's kept exactly, unless another tab has gone further with it.
-  claim if step.leaves_pattern() and not now.is_same_game(step.from) {
+  claim if leaves_pattern(step) and not now.is_same_game(step.from) {
     now == last or (now == kept and not taken_back.has(kept) and not last.is_same_game(step.from))
   }
 
   // A tab that has fallen behind doesn't erase the later presses.
-  claim if step.leaves_pattern() and last.includes(step.from) { now == last }
-  claim if step.leaves_pattern() and kept.includes(step.from) and not taken_back.has(kept) {
+  claim if leaves_pattern(step) and last.includes(step.from) { now == last }
+  claim if leaves_pattern(step) and kept.includes(step.from) and not taken_back.has(kept) {
     now == kept or now == last
   }
 
@@ -56,7 +51,7 @@ pub fn to_keep(step: Step, last: Bookmark, kept: Bookmark, taken_back: TakenBack
   claim result is not some(left)
     or (left.chosen is :free_play(_) | :reshaping(_, _) and left.presses.size >= 1)
 
-  if step.leaves_pattern() {
+  if leaves_pattern(step) {
     if last.includes(step.from) { return last }
     if kept.includes(step.from) and not taken_back.has(kept) { return none }
     return step.from

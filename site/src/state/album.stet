@@ -64,8 +64,7 @@ pub fn record(id: Str, played: Game) {
   save_standing(id, latest)
 }
 
-// There may be room by now.
-pub fn save_held() {
+pub fn retry_failed_saves() {
   for id in @held.keys() { save_standing(id, standing_of(id)) }
 }
 

@@ -5,9 +5,8 @@ import ../rules/bookmark { Bookmark }
 import ../rules/choice { Choice }
 import ../rules/game { Game }
 import ../rules/grid { Edge }
-import ../rules/pattern { Cause }
 import ../rules/pins { Pins }
-import ./album
+import ../rules/step { Cause }
 import ./dialogs
 import ./pinning
 import ./progress
@@ -32,17 +31,13 @@ pub fn open(wanted: Choice) {
   opening = progress.opening(wanted)
 
   // Opening the game that's already on the floor doesn't throw its Undo and Redo away.
-  if opening == @bookmark {
-    progress.record_step(pattern.Step { cause: :opening, from: @bookmark, to: @bookmark })
-  } else {
-    reopen(opening)
-  }
+  if opening == @bookmark { save(:opening, @bookmark) } else { reopen(opening) }
 }
 
 pub fn reopen(saved: Bookmark) {
   from = copy @bookmark
   lay_out(saved)
-  progress.record_step(pattern.Step { cause: :opening, from, to: @bookmark })
+  save(:opening, from)
 }
 
 // Goes to the game that a reload would open, and saves nothing.
@@ -107,19 +102,11 @@ pub fn start_over() {
 
 fn finish_move(cause: Cause, before: Game) {
   pinning.follow(before.floor, @current.floor)
-  save(pattern.Step {
-    cause,
-    from: Bookmark { chosen: @chosen, presses: before.presses },
-    to: @bookmark,
-  })
+  save(cause, Bookmark { chosen: @chosen, presses: before.presses })
 }
 
-fn save(step: pattern.Step) {
-  progress.record_step(step)
-  if @chosen is :entry(id, _) { album.record(id, @current) }
-  if @chosen is :journey(_) and @current.is_won() and @current.goal is some(goal) {
-    progress.record_win(@posed.title, @current.presses.size, goal.par)
-  }
+fn save(cause: Cause, from: Bookmark) {
+  progress.save_step(step.Step { cause, from, to: @bookmark }, @current)
 }
 
 task resume { replay(progress.bookmark.presses) }

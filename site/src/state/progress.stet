@@ -1,10 +1,13 @@
 // What the browser remembers between visits.
 import storage
 import ../rules/bookmark { Bookmark }
-import ../rules/choice { Choice }
-import ../rules/pattern { Step, TakenBack }
+import ../rules/choice { Choice, Place }
+import ../rules/game { Game }
+import ../rules/journey
+import ../rules/pattern { TakenBack }
 import ../rules/scores { Scores }
 import ../rules/shelf { Shelf }
+import ../rules/step { Step }
 import ./album
 
 live saved_bookmark = storage.slot("bookmark", Bookmark {})
@@ -48,33 +51,62 @@ pub fn opening(wanted: Choice) -> Bookmark {
   kept else Bookmark { chosen: wanted }
 }
 
-// Every tab saves through here, so the game that's replaced may be another tab's.
-// Merely opening a game changes no puzzle's kept game.
-pub fn record_step(step: Step) {
+// This is all that a step saves. `played` is the game that it ends on.
+pub fn save_step(step: Step, played: Game) {
+  // Read the bookmark before replacing it. It may be the only copy of another tab's pattern, or of
+  // a game from before the shelf.
   @saved_bookmark.read_again()
+  replaced = copy @bookmark
+  keep_left_pattern(step, replaced)
+  @saved_bookmark.set(Bookmark { ..step.to, knows_shelf: true })
+
+  // These three also try again where a save has failed, since there may be room by now.
+  save_shelf(step, replaced)
+  save_shared(step)
+  album.retry_failed_saves()
+
+  if not step.is_play() { return }
+  match step.to.chosen {
+    :entry(id, _) => album.record(id, played)
+    :journey(place) => save_score(place, played)
+    else => {}
+  }
+}
+
+fn keep_left_pattern(step: Step, replaced: Bookmark) {
   @saved_pattern.read_again()
-  (replaced, latest, is_move) = (copy @bookmark, step.to, step.cause != :opening)
   if pattern.to_keep(step, replaced, @saved_pattern.value, @taken_back) is some(left) {
     @saved_pattern.set(left)
   }
 
+  // `to_keep` asks what had been taken back before this step.
   @taken_back.follow(step)
-  @saved_bookmark.set(Bookmark { ..latest, knows_shelf: true })
-  @saved_shelf.change(it => {
-    it.adopt(replaced)
-    if is_move { it.record(latest) }
-  })
-
-  if is_move and latest.chosen is :shared(_) {
-    @saved_shared.set(latest)
-  } else if @saved_shared.has_failed {
-    // There may be room by now.
-    @saved_shared.change(_ => {})
-  }
-
-  album.save_held()
 }
 
-pub fn record_win(title: Str, presses: Int, par: Int) {
-  @saved_scores.change(it => it.record(title, presses, par))
+fn save_shelf(step: Step, replaced: Bookmark) {
+  @saved_shelf.change(it => {
+    // The two may share a berth, and then the step's game is the later one.
+    it.adopt(replaced)
+    if step.is_play() { it.record(step.to) }
+  })
+}
+
+fn save_shared(step: Step) {
+  if step.is_play() and step.to.chosen is :shared(_) {
+    @saved_shared.set(step.to)
+  } else if @saved_shared.has_failed {
+    retry_shared()
+  }
+}
+
+// A slot has no call for this, but any change saves its newest value, even one that alters nothing.
+fn retry_shared() {
+  @saved_shared.change(_ => {})
+}
+
+fn save_score(place: Place, played: Game) {
+  if played.is_won() and played.goal is some(goal) {
+    title = journey.puzzles[place].title
+    @saved_scores.change(it => it.record(title, played.presses.size, goal.par))
+  }
 }
