@@ -5,23 +5,12 @@ import ./game { Game }
 import ./grid { Edge }
 
 // The game is kept as its presses and not its floor, so resuming goes through the rules again.
-pub data Bookmark {
-  chosen: Choice = :journey(0),
-  presses: List<Edge> = [],
-
-  // This is set as the page saves its bookmark. The versions before the shelf leave it out.
-  knows_shelf: Bool = false,
-}
-
-pub Bookmark is Json
+pub data Bookmark { chosen: Choice = :journey(0), presses: List<Edge> = [] }
+pub Bookmark is Json { removed = ["knows_shelf"] }
 
 // Whether this is the other's game or a later stage of it, so that Undo leads there.
 pub fn Bookmark.includes(self, other: Bookmark) -> Bool {
   @chosen == other.chosen and @presses.starts_with(other.presses)
-}
-
-pub fn Bookmark.is_same_game(self, other: Bookmark) -> Bool {
-  @chosen == other.chosen and @presses == other.presses
 }
 
 pub fn Bookmark.game(self) -> Game { replayed(@chosen.puzzle().new_game(), @presses) }

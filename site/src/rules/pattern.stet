@@ -37,8 +37,8 @@ pub fn to_keep(step: Step, last: Bookmark, kept: Bookmark, taken_back: TakenBack
   claim if leaves_pattern(step) { now.includes(step.from) }
 
   // It's kept exactly, unless another tab has gone further with it.
-  claim if leaves_pattern(step) and not now.is_same_game(step.from) {
-    now == last or (now == kept and not taken_back.has(kept) and not last.is_same_game(step.from))
+  claim if leaves_pattern(step) and now != step.from {
+    now == last or (now == kept and not taken_back.has(kept) and last != step.from)
   }
 
   // A tab that has fallen behind doesn't erase the later presses.
@@ -58,5 +58,5 @@ pub fn to_keep(step: Step, last: Bookmark, kept: Bookmark, taken_back: TakenBack
   }
 
   // Another tab's pattern counts as left, since that tab may have been closed.
-  if not last.is_same_game(step.from) and is_lost_under(last, step.to) { last } else { none }
+  if last != step.from and is_lost_under(last, step.to) { last } else { none }
 }

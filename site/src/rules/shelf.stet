@@ -2,6 +2,7 @@
 import json { Json }
 import ./bookmark { Bookmark }
 import ./choice { Choice, Place }
+import ./last_game { LastGame }
 import ./open_sea { Depth }
 
 // A berth keeps one game. There's one for each journey puzzle, and for each size of open sea.
@@ -55,14 +56,15 @@ pub fn Shelf.record(edit self, played: Bookmark) {
 
 // The versions before the shelf kept one game, in the bookmark alone. They also saved one that had
 // merely been opened, so it takes a press to show that it was played.
-pub fn Shelf.adopt(edit self, saved: Bookmark) {
+pub fn Shelf.adopt(edit self, saved: LastGame) {
   claim if saved.knows_shelf or saved.presses.is_empty() { identical(self, old self) }
   claim every other: Berth {
     if berth_of(saved.chosen) != other { @latest(other) == (old self).latest(other) }
   }
 
   if saved.knows_shelf or saved.presses.is_empty() { return }
-  if not saved.game().presses.is_empty() { @record(saved) }
+  played = saved.bookmark()
+  if not played.game().presses.is_empty() { @record(played) }
 }
 
 // The game to come back to, if there is one. The rules judge it here, and not as it's recorded,

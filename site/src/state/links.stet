@@ -25,7 +25,7 @@ task follow {
     play.reopen(progress.opening(:shared(sent)))
   } else {
     play.open_last()
-    @fallback = play.bookmark
+    @fallback = play.on_floor
   }
 
   // Otherwise a reload would follow the link again.
@@ -33,7 +33,7 @@ task follow {
 }
 
 task forget_refusal {
-  run while @was_refused and @fallback != play.bookmark
+  run while @was_refused and @fallback != play.on_floor
 
   @fallback = none
 }

@@ -14,7 +14,7 @@ import ./sound
 
 const milliseconds_to_bend = 420.0
 
-pub var chosen = progress.bookmark.chosen
+pub var chosen = progress.last_in_any_tab.chosen
 pub var posed = @chosen.puzzle()
 pub var current = @posed.new_game()
 pub var shown = relief.of(@current.floor)
@@ -25,28 +25,29 @@ pub live is_moving = @shown != relief.of(@current.floor)
 // The celebration waits for the winning push to arrive.
 pub live shows_win = @current.is_won() and not @is_moving
 
-pub live bookmark = Bookmark { chosen: @chosen, presses: @current.presses }
+// This tab's game, in the form that's saved.
+pub live on_floor = Bookmark { chosen: @chosen, presses: @current.presses }
 
 pub fn open(wanted: Choice) {
   opening = progress.opening(wanted)
 
   // Opening the game that's already on the floor doesn't throw its Undo and Redo away.
-  if opening == @bookmark { save(:opening, @bookmark) } else { reopen(opening) }
+  if opening == @on_floor { save(:opening, @on_floor) } else { reopen(opening) }
 }
 
 pub fn reopen(saved: Bookmark) {
-  from = copy @bookmark
+  from = copy @on_floor
   lay_out(saved)
   save(:opening, from)
 }
 
 // Goes to the game that a reload would open, and saves nothing.
 pub fn open_last() {
-  if not progress.bookmark.is_same_game(@bookmark) { lay_out(copy progress.bookmark) }
+  if progress.last_in_any_tab != @on_floor { lay_out(copy progress.last_in_any_tab) }
 }
 
 fn lay_out(saved: Bookmark) {
-  if not saved.is_same_game(@bookmark) { pinning.clear() }
+  if saved != @on_floor { pinning.clear() }
   @chosen = saved.chosen
   @posed = saved.chosen.puzzle()
   @current = @posed.new_game()
@@ -106,10 +107,10 @@ fn finish_move(cause: Cause, before: Game) {
 }
 
 fn save(cause: Cause, from: Bookmark) {
-  progress.save_step(step.Step { cause, from, to: @bookmark }, @current)
+  progress.save_step(step.Step { cause, from, to: @on_floor }, @current)
 }
 
-task resume { replay(progress.bookmark.presses) }
+task resume { replay(progress.last_in_any_tab.presses) }
 
 task follow_game {
   run while @is_moving

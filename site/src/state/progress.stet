@@ -4,13 +4,14 @@ import ../rules/bookmark { Bookmark }
 import ../rules/choice { Choice, Place }
 import ../rules/game { Game }
 import ../rules/journey
+import ../rules/last_game { LastGame }
 import ../rules/pattern { TakenBack }
 import ../rules/scores { Scores }
 import ../rules/shelf { Shelf }
 import ../rules/step { Step }
 import ./album
 
-live saved_bookmark = storage.slot("bookmark", Bookmark {})
+live saved_last = storage.slot("bookmark", LastGame {})
 live saved_pattern = storage.slot("pattern", Bookmark {})
 live saved_scores = storage.slot("scores", Scores {})
 live saved_shared = storage.slot("shared", Bookmark {})
@@ -18,7 +19,9 @@ live saved_shelf = storage.slot("shelf", Shelf())
 
 var taken_back = TakenBack()
 
-pub live bookmark = @saved_bookmark.value
+// A reload opens this, whichever tab it came from.
+pub live last_in_any_tab = @saved_last.value.bookmark()
+
 pub live best = @saved_scores.value.best
 
 // The free-play pattern that was left last.
@@ -31,11 +34,11 @@ pub live shared_game = if @saved_shared.value.chosen is :shared(_) {
   none
 }
 
-// An earlier version's game counts as kept even before the next save has put it on the shelf.
-pub live games = with_adopted(@saved_shelf.value, @bookmark)
+// A game from before the shelf counts as kept at once, though only the next save puts it there.
+pub live games = with_adopted(@saved_shelf.value, @saved_last.value)
 
-fn with_adopted(take saved: Shelf, last_played: Bookmark) -> Shelf {
-  saved.adopt(last_played)
+fn with_adopted(take saved: Shelf, last: LastGame) -> Shelf {
+  saved.adopt(last)
   saved
 }
 
@@ -53,12 +56,12 @@ pub fn opening(wanted: Choice) -> Bookmark {
 
 // This is all that a step saves. `played` is the game that it ends on.
 pub fn save_step(step: Step, played: Game) {
-  // Read the bookmark before replacing it. It may be the only copy of another tab's pattern, or of
+  // Read the last game before replacing it. It may be the only copy of another tab's pattern, or of
   // a game from before the shelf.
-  @saved_bookmark.read_again()
-  replaced = copy @bookmark
-  keep_left_pattern(step, replaced)
-  @saved_bookmark.set(Bookmark { ..step.to, knows_shelf: true })
+  @saved_last.read_again()
+  replaced = copy @saved_last.value
+  keep_left_pattern(step, replaced.bookmark())
+  @saved_last.set(last_game.of(step.to))
 
   // These three also try again where a save has failed, since there may be room by now.
   save_shelf(step, replaced)
@@ -83,7 +86,7 @@ fn keep_left_pattern(step: Step, replaced: Bookmark) {
   @taken_back.follow(step)
 }
 
-fn save_shelf(step: Step, replaced: Bookmark) {
+fn save_shelf(step: Step, replaced: LastGame) {
   @saved_shelf.change(it => {
     // The two may share a berth, and then the step's game is the later one.
     it.adopt(replaced)

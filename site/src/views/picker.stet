@@ -40,7 +40,7 @@ pub view Picker(on.close) {
         </div>
         <div class="row ways-back">
           for depth in Depth.all {
-            if progress.games.kept(:open_sea(depth)) is some(kept) and kept != play.bookmark {
+            if progress.games.kept(:open_sea(depth)) is some(kept) and kept != play.on_floor {
               <button on.click={go_back(kept)}>"Back to {depth.title}"</button>
             }
           }
@@ -51,12 +51,12 @@ pub view Picker(on.close) {
         <p class="muted">"Make your own pattern. The last one you leave is kept."</p>
         <div class="row">
           <button on.click={pick(:free_play(play.new_seed()))}>"New school"</button>
-          if progress.left_pattern is some(pattern) and not play.bookmark.includes(pattern) {
+          if progress.left_pattern is some(pattern) and not play.on_floor.includes(pattern) {
             <button on.click={go_back(pattern)}>"Back to your pattern"</button>
           }
         </div>
       </section>
-      if progress.shared_game is some(kept) and kept != play.bookmark {
+      if progress.shared_game is some(kept) and kept != play.on_floor {
         <section class="shared">
           <h3>"Shared puzzle"</h3>
           <p class="muted">"One is kept, from its first press until it's won."</p>
