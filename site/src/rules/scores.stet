@@ -12,22 +12,24 @@ pub fn counted(saved: Int?, par: Int) -> Int? {
   if (try saved) < par { none } else { saved }
 }
 
-pub fn Scores.record(edit self, title: Str, presses: Int, par: Int) {
-  claim @best.get(title) == min(presses, counted((old @best).get(title), par) else presses)
-
+// The best score after a win in `presses`, on the journey or in the album.
+pub fn best_after_win(saved: Int?, presses: Int, par: Int) -> Int {
   // Playing again never costs the player a score that they had.
-  claim every other, before in old @best {
-    if other != title or before >= par { @best.get(other) is some(after) and after <= before }
-  }
+  claim if saved is some(before) and before >= par { result <= before }
 
   // Whatever was saved, a win leaves a score that some game could have had.
-  claim if presses >= par { @best.get(title) is some(after) and par <= after <= presses }
+  claim if presses >= par { par <= result <= presses }
+
+  if counted(saved, par) is some(known) and known <= presses { known } else { presses }
+}
+
+pub fn Scores.record(edit self, title: Str, presses: Int, par: Int) {
+  claim @best.get(title) == min(presses, counted((old @best).get(title), par) else presses)
 
   // A win on one puzzle neither gives another a score nor changes the one that it has.
   claim every other: Text {
     if other != title { @best.get(other) == (old @best).get(other) }
   }
 
-  if counted(@best.get(title), par) is some(known) and known <= presses { return }
-  @best[title] = presses
+  @best[title] = best_after_win(@best.get(title), presses, par)
 }

@@ -17,17 +17,9 @@ pub fn Standing.record(edit self, played: Game) {
   claim @presses == played.presses
   claim if played.is_won() { @best == min(count, had else count) } else { @best == old @best }
 
-  // Playing again never costs the player the score that they had.
-  claim if had is some(before) { @best is some(after) and after <= before }
-
-  // Whatever was saved, a win leaves a score that some game could have had.
-  claim if played.is_won() and played.goal is some(goal) and count >= goal.par {
-    @best is some(after) and goal.par <= after <= count
-  }
-
   @presses = played.presses
   if played.is_won() and played.goal is some(goal) {
-    @best = min(@presses.size, scores.counted(@best, goal.par) else @presses.size)
+    @best = scores.best_after_win(@best, @presses.size, goal.par)
   }
 }
 
