@@ -25,6 +25,12 @@ pub fn Bookmark.unfinished(self) -> Bookmark? {
   Bookmark { chosen: @chosen, presses: resumed.presses }
 }
 
+// A journey puzzle's or an entry's game is kept if it has a press and isn't won.
+pub fn Bookmark.in_progress(self) -> Bookmark? {
+  resumed = try @unfinished()
+  if resumed.presses.is_empty() { none } else { resumed }
+}
+
 // Presses that the rules refuse are skipped.
 pub fn replayed(start: Game, presses: [Edge]) -> Game {
   claim identical(result, after(start, presses))

@@ -81,9 +81,11 @@ pub fn Shelf.kept(self, berth: Berth) -> Bookmark? {
       and back.chosen == left.chosen
       and back.presses == left.game().presses)
 
-  resumed = try (try @latest(berth)).unfinished()
+  played = try @latest(berth)
+  match berth {
+    :journey(_) => played.in_progress()
 
-  // An open-sea puzzle can't be found again, so it's worth keeping even at its start.
-  if resumed.presses.is_empty() and berth is :journey(_) { return none }
-  resumed
+    // An open-sea puzzle can't be found again, so it's worth keeping even at its start.
+    :open_sea(_) => played.unfinished()
+  }
 }

@@ -23,12 +23,11 @@ pub fn Standing.record(edit self, played: Game) {
   }
 }
 
-// As on the journey, a game is kept if it has a press and isn't won.
+// The game to come back to, if there is one.
 pub fn Standing.kept(self, chosen: Choice) -> Bookmark? {
   spec left = Bookmark { chosen, presses: @presses }.game()
   claim (result is not none) == (not left.is_won() and left.presses.size >= 1)
   claim result is not some(back) or (back.chosen == chosen and back.presses == left.presses)
 
-  resumed = try Bookmark { chosen, presses: @presses }.unfinished()
-  if resumed.presses.is_empty() { none } else { resumed }
+  Bookmark { chosen, presses: @presses }.in_progress()
 }
