@@ -22,14 +22,22 @@ task follow {
   dialogs.close()
   if link.read(text) is some(sent) {
     @fallback = none
-    play.reopen(progress.opening(:shared(sent)))
+    open_shared(sent)
   } else {
-    play.open_last()
+    play.open_without_saving(progress.last_in_any_tab)
     @fallback = play.on_floor
   }
 
   // Otherwise a reload would follow the link again.
   router.replace("/")
+}
+
+fn open_shared(sent: Challenge) {
+  game = progress.game_for(:shared(sent))
+
+  // A link gives the same Undo and Redo here as it would in a new tab.
+  if game == play.on_floor { play.forget_redo() }
+  play.open_and_save(game)
 }
 
 task forget_refusal {

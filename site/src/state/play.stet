@@ -2,7 +2,6 @@
 import extra/undo
 import ../art/relief
 import ../rules/bookmark { Bookmark }
-import ../rules/choice { Choice }
 import ../rules/game { Game }
 import ../rules/grid { Edge }
 import ../rules/pins { Pins }
@@ -28,36 +27,37 @@ pub live shows_win = @current.is_won() and not @is_moving
 // This tab's game, in the form that's saved.
 pub live on_floor = Bookmark { chosen: @chosen, presses: @current.presses }
 
-pub fn open(wanted: Choice) {
-  opening = progress.opening(wanted)
-
-  // Opening the game that's already on the floor doesn't throw its Undo and Redo away.
-  if opening == @on_floor { save(:opening, @on_floor) } else { reopen(opening) }
-}
-
-pub fn reopen(saved: Bookmark) {
+pub fn open_and_save(game: Bookmark) {
   from = copy @on_floor
-  lay_out(saved)
+  open_without_saving(game)
   save(:opening, from)
 }
 
-// Goes to the game that a reload would open, and saves nothing.
-pub fn open_last() {
-  if progress.last_in_any_tab != @on_floor { lay_out(copy progress.last_in_any_tab) }
+// The game that's already on the floor keeps its Undo, Redo and pins. Any other starts with no pins
+// and no Redo.
+pub fn open_without_saving(game: Bookmark) {
+  if game == @on_floor { return }
+  pinning.clear()
+  replay_from_start(game)
 }
 
-fn lay_out(saved: Bookmark) {
-  if saved != @on_floor { pinning.clear() }
-  @chosen = saved.chosen
-  @posed = saved.chosen.puzzle()
+// The pins stay, and Undo goes back through the game's presses.
+pub fn forget_redo() { replay_from_start(copy @on_floor) }
+
+fn replay_from_start(game: Bookmark) {
+  @chosen = game.chosen
+  @posed = game.chosen.puzzle()
   @current = @posed.new_game()
   @shown = relief.of(@current.floor)
   @history.clear()
-  replay(saved.presses)
+  replay(game.presses)
 }
 
 pub fn open_next() {
-  if @chosen.next(new_seed()) is some(next) { open(next) } else { dialogs.open(:puzzles) }
+  match @chosen.next(new_seed()) {
+    some(next) => open_and_save(progress.game_for(next))
+    none => dialogs.open(:puzzles)
+  }
 }
 
 pub fn new_seed() -> Int { Random.below(1_000_000_000) }

@@ -43,7 +43,7 @@ fn with_adopted(take saved: Shelf, last: LastGame) -> Shelf {
 }
 
 // A puzzle that can be asked for again opens on its kept game, and anything else at its start.
-pub fn opening(wanted: Choice) -> Bookmark {
+pub fn game_for(wanted: Choice) -> Bookmark {
   kept = match wanted {
     :journey(place) => @games.kept(:journey(place))
     :shared(_) if @shared_game?.chosen == wanted => @shared_game

@@ -5,12 +5,12 @@ import ../art/print
 import ../rules/bookmark { Bookmark }
 import ../rules/challenge { Challenge }
 import ../rules/chart { Kind }
-import ../rules/choice { Choice }
 import ../rules/entry { Entry }
 import ../rules/name
 import ../state/album
 import ../state/links
 import ../state/play
+import ../state/progress
 import ./picture { Picture }
 import ./print_dialog
 import ./record { Record }
@@ -69,18 +69,15 @@ view Card(listed: Entry, on.leave, on.remove) {
     )
   }
 
-  fn pose(chosen: Choice) {
-    play.open(chosen)
+  fn open(game: Bookmark) {
+    play.open_and_save(game)
     on.leave()
   }
 
-  fn keep_shaping() {
-    play.reopen(Bookmark {
-      chosen: :reshaping(listed.start, play.new_seed()),
-      presses: listed.presses,
-    })
+  fn pose(made: Challenge) { open(progress.game_for(:entry(listed.id, made))) }
 
-    on.leave()
+  fn keep_shaping() {
+    open(Bookmark { chosen: :reshaping(listed.start, play.new_seed()), presses: listed.presses })
   }
 
   action copy_link(sent: Challenge) {
@@ -112,7 +109,7 @@ view Card(listed: Entry, on.leave, on.remove) {
     }
     <div class="row actions" role="group" aria-label={@title}>
       if @challenge is some(made) {
-        <button class="small primary" on.click={pose(:entry(listed.id, made))}>"Play"</button>
+        <button class="small primary" on.click={pose(made)}>"Play"</button>
         <button class="small" on.click={copy_link(made)}>"Copy link"</button>
       }
       <button class="small" on.click={save_print()}>"Print"</button>

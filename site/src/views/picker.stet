@@ -11,15 +11,12 @@ import ./target { Mosaic }
 import ./titled_dialog { TitledDialog }
 
 pub view Picker(on.close) {
-  fn pick(chosen: Choice) {
-    play.open(chosen)
+  fn open(game: Bookmark) {
+    play.open_and_save(game)
     on.close()
   }
 
-  fn go_back(kept: Bookmark) {
-    play.reopen(kept)
-    on.close()
-  }
+  fn pick(chosen: Choice) { open(progress.game_for(chosen)) }
 
   <TitledDialog title="Puzzles" on.close={on.close()}>
     <div class="journey">
@@ -41,7 +38,7 @@ pub view Picker(on.close) {
         <div class="row ways-back">
           for depth in Depth.all {
             if progress.games.kept(:open_sea(depth)) is some(kept) and kept != play.on_floor {
-              <button on.click={go_back(kept)}>"Back to {depth.title}"</button>
+              <button on.click={open(kept)}>"Back to {depth.title}"</button>
             }
           }
         </div>
@@ -52,7 +49,7 @@ pub view Picker(on.close) {
         <div class="row">
           <button on.click={pick(:free_play(play.new_seed()))}>"New school"</button>
           if progress.left_pattern is some(pattern) and not play.on_floor.includes(pattern) {
-            <button on.click={go_back(pattern)}>"Back to your pattern"</button>
+            <button on.click={open(pattern)}>"Back to your pattern"</button>
           }
         </div>
       </section>
@@ -60,7 +57,7 @@ pub view Picker(on.close) {
         <section class="shared">
           <h3>"Shared puzzle"</h3>
           <p class="muted">"One is kept, from its first press until it's won."</p>
-          <button on.click={go_back(kept)}>
+          <button on.click={open(kept)}>
             <span class="given-name">"Back to {name.shown(kept.chosen.puzzle().title)}"</span>
           </button>
         </section>
