@@ -1,6 +1,6 @@
 // Works out every shape and color in one creature's picture.
 import colors { Color }
-import ../rules/chart { Kind, Pattern }
+import ../rules/chart { Kind, Shape }
 import ../rules/grid { Sides }
 import ../rules/lane { Bend }
 import ./curve { Percent, Point }
@@ -18,12 +18,12 @@ pub fn at_rest(bend: Bend) -> Percent {
   if bend == :sky { 100 } else { 0 }
 }
 
-pub fn resting_pose(pattern: Pattern) -> Pose {
+pub fn resting_pose(shape: Shape) -> Pose {
   Sides {
-    left: at_rest(pattern.left),
-    right: at_rest(pattern.right),
-    top: at_rest(pattern.top),
-    bottom: at_rest(pattern.bottom),
+    left: at_rest(shape.left),
+    right: at_rest(shape.right),
+    top: at_rest(shape.top),
+    bottom: at_rest(shape.bottom),
   }
 }
 
@@ -70,18 +70,18 @@ fn paint(marking: Marking, pose: Pose, facing: Percent, mixture: Mixture, palett
   }
 }
 
-// A tile whose edges are moving is partly one of the chart's patterns and partly others. The shares
+// A tile whose edges are moving is partly one of the chart's shapes and partly others. The shares
 // add up to 1, and at rest there's only one.
-type Mixture { shares: List<(Pattern, F64)> }
+type Mixture { shares: List<(Shape, F64)> }
 
-const patterns = Kind.all.flat_map(chart.patterns_of)
+const shapes = Kind.all.flat_map(chart.shapes_of)
 
 fn Mixture.new(pose: Pose) -> Mixture {
-  var shares = List<(Pattern, F64)>()
-  for pattern in patterns {
-    share = nearness(pose.left, pattern.left) * nearness(pose.right, pattern.right)
-      * nearness(pose.top, pattern.top) * nearness(pose.bottom, pattern.bottom)
-    if share > 0.0 { shares.push((pattern, share)) }
+  var shares = List<(Shape, F64)>()
+  for shape in shapes {
+    share = nearness(pose.left, shape.left) * nearness(pose.right, shape.right)
+      * nearness(pose.top, shape.top) * nearness(pose.bottom, shape.bottom)
+    if share > 0.0 { shares.push((shape, share)) }
   }
 
   Mixture { shares }
@@ -91,21 +91,21 @@ fn nearness(position: Percent, bend: Bend) -> F64 {
   1.0 - F64((position - at_rest(bend)).abs()) / 100.0
 }
 
-fn Mixture.average(self, measure: fn(Pattern) -> F64) -> F64 {
+fn Mixture.average(self, measure: fn(Shape) -> F64) -> F64 {
   var total = 0.0
-  for (pattern, share) in @shares { total += share * measure(pattern) }
+  for (shape, share) in @shares { total += share * measure(shape) }
   curve.rounded(total)
 }
 
 // This is 0 for a creature that faces left, and 100 for one that faces right.
 fn Mixture.facing(self) -> Percent {
-  @average(pattern => if faces_right(pattern) { 100.0 } else { 0.0 }).to_int_clamped(0, 100)
+  @average(shape => if faces_right(shape) { 100.0 } else { 0.0 }).to_int_clamped(0, 100)
 }
 
 fn Mixture.color(self, palette: Inks, ink: Ink) -> Color {
   var red = 0.0, green = 0.0, blue = 0.0
-  for (pattern, share) in @shares {
-    color = palette.color(chart.kind_of(pattern), ink)
+  for (shape, share) in @shares {
+    color = palette.color(chart.kind_of(shape), ink)
     red += share * F64(color.red())
     green += share * F64(color.green())
     blue += share * F64(color.blue())
@@ -117,22 +117,22 @@ fn Mixture.color(self, palette: Inks, ink: Ink) -> Color {
 fn channel(level: F64) -> u8 { u8(level.round().to_int_clamped(0, 255)) }
 
 fn Mixture.eye(self) -> Eye {
-  x = @average(pattern => eye_of(pattern).center.x)
-  y = @average(pattern => eye_of(pattern).center.y)
-  Eye { center: Point { x, y }, radius: @average(pattern => eye_of(pattern).radius) }
+  x = @average(shape => eye_of(shape).center.x)
+  y = @average(shape => eye_of(shape).center.y)
+  Eye { center: Point { x, y }, radius: @average(shape => eye_of(shape).radius) }
 }
 
 // Fish face left and birds face right. A changeling turns round once it has a beak and no nose.
-fn faces_right(pattern: Pattern) -> Bool {
-  chart.kind_of(pattern) == :bird or (pattern.left == :sky and pattern.right == :sky)
+fn faces_right(shape: Shape) -> Bool {
+  chart.kind_of(shape) == :bird or (shape.left == :sky and shape.right == :sky)
 }
 
 // The eye is set back when the front of the head is a dent.
-fn eye_of(pattern: Pattern) -> Eye {
-  (x, y, radius) = if faces_right(pattern) {
-    if pattern.right == :sky { (135.0, 20.0, 5.0) } else { (77.0, 25.0, 6.0) }
+fn eye_of(shape: Shape) -> Eye {
+  (x, y, radius) = if faces_right(shape) {
+    if shape.right == :sky { (135.0, 20.0, 5.0) } else { (77.0, 25.0, 6.0) }
   } else {
-    if pattern.left == :sea { (-15.0, 46.0, 8.0) } else { (60.0, 38.0, 7.0) }
+    if shape.left == :sea { (-15.0, 46.0, 8.0) } else { (60.0, 38.0, 7.0) }
   }
 
   Eye { center: Point { x, y }, radius }

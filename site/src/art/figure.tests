@@ -2,9 +2,9 @@ import ../rules/grid { Tile }
 import ./helpers { encloses, flattened }
 
 test "a creature at rest wears the color of its kind" {
-  pattern = patterns[each(0..16)]
-  figure = of(resting_pose(pattern), inks.tide)
-  expect figure.body == inks.tide.color(chart.kind_of(pattern), :body)
+  shape = shapes[each(0..16)]
+  figure = of(resting_pose(shape), inks.tide)
+  expect figure.body == inks.tide.color(chart.kind_of(shape), :body)
 }
 
 test "the eye travels and the color changes as an edge moves" {
@@ -19,7 +19,7 @@ test "any pose is a whole creature" (pose: Pose) {
 }
 
 test "a creature at rest has its whole eye inside its outline" {
-  pose = resting_pose(patterns[each(0..16)])
+  pose = resting_pose(shapes[each(0..16)])
   Eye { center, radius } = of(pose, inks.tide).eye
   body = flattened(outline.of(pose))
   expect radius > pupil_radius
@@ -30,7 +30,7 @@ test "a creature at rest has its whole eye inside its outline" {
 
 test "a fish looks left and has no bill, and a bird looks right and has one" {
   kind = each(Kind.fish, Kind.bird)
-  drawn = of(resting_pose(chart.patterns_of(kind)[each(0..5)]), inks.tide)
+  drawn = of(resting_pose(chart.shapes_of(kind)[each(0..5)]), inks.tide)
   has_bill = drawn.marks.any(mark => mark.color == inks.tide.beak and mark.opacity == 1.0)
   expect has_bill == (kind == :bird) and (drawn.eye.center.x > 60.0) == (kind == :bird)
 }
@@ -54,14 +54,14 @@ test "a marking changes shape with its own edge, and with no other" {
 
 // A pin's radius is 12 and a token's 13, and each has a rim of 0.8.
 test "a pin sits on its own creature, and hides neither its token nor its eye" {
-  pattern = patterns[each(0..16)]
+  shape = shapes[each(0..16)]
   tile = Tile { row: 0, column: 0 }
-  place = outline.pin_place(tile, pattern)
-  eye = of(resting_pose(pattern), inks.tide).eye
-  expect distance(place, outline.middle(tile, pattern)) > 25.6
+  place = outline.pin_place(tile, shape)
+  eye = of(resting_pose(shape), inks.tide).eye
+  expect distance(place, outline.middle(tile, shape)) > 25.6
   expect distance(place, eye.center) > 12.8 + eye.radius
 
-  body = flattened(outline.of(resting_pose(pattern)))
+  body = flattened(outline.of(resting_pose(shape)))
   expect encloses(body, place) and body.all(point => distance(place, point) > 8.0)
 }
 

@@ -1,6 +1,6 @@
 // A creature's outline. There are only four curves, and each is both one creature's bump and its
 // neighbor's dent: a fish's nose is the fork of the next fish's tail.
-import ../rules/chart { Pattern }
+import ../rules/chart { Shape }
 import ../rules/grid { Axis, Edge, Grid, Sides, Tile }
 import ./curve { Curve, Percent, Point }
 
@@ -139,21 +139,21 @@ pub fn corner(tile: Tile) -> Point {
 }
 
 // The middle of a creature's body, which shifts the way that its edges bend.
-pub fn middle(tile: Tile, pattern: Pattern) -> Point {
-  rightward = F64(Int(pattern.left) + Int(pattern.right))
-  upward = F64(Int(pattern.top) + Int(pattern.bottom))
+pub fn middle(tile: Tile, shape: Shape) -> Point {
+  rightward = F64(Int(shape.left) + Int(shape.right))
+  upward = F64(Int(shape.top) + Int(shape.bottom))
   Point { x: corner(tile).x + 42.0 + 21.0 * rightward, y: corner(tile).y + 54.0 - 6.0 * upward }
 }
 
 // A place on a creature's body that's clear of its eye, and of a token at its middle.
-pub fn pin_place(tile: Tile, pattern: Pattern) -> Point {
-  (right, down) = match (pattern.left, pattern.right) {
+pub fn pin_place(tile: Tile, shape: Shape) -> Point {
+  (right, down) = match (shape.left, shape.right) {
     (_, :sky) => (32.0, 4.0)
     (:sea, :sea) => (-24.0, -16.0)
     (:sky, :sea) => (-26.0, 4.0)
   }
 
-  Point { x: middle(tile, pattern).x + right, y: middle(tile, pattern).y + down }
+  Point { x: middle(tile, shape).x + right, y: middle(tile, shape).y + down }
 }
 
 // Where an edge's curve begins on a floor that's `height` tiles high.

@@ -1,9 +1,10 @@
-// The chart, which says what creature each pattern of four edges makes.
+// The chart, which says what kind of creature each shape is.
 import ./floor { Floor }
 import ./grid { Sides, Tile }
 import ./lane { Bend }
 
-pub type Pattern = Sides<Bend>
+// One creature's four edges.
+pub type Shape = Sides<Bend>
 
 pub table Kind | noun: Str    | plural: Str   | letter: Str {
   fish         | "fish"       | "fish"        | "F"
@@ -11,8 +12,8 @@ pub table Kind | noun: Str    | plural: Str   | letter: Str {
   bird         | "bird"       | "birds"       | "B"
 }
 
-pub fn sky_edges(pattern: Pattern) -> Int {
-  Int(pattern.left) + Int(pattern.right) + Int(pattern.top) + Int(pattern.bottom)
+pub fn sky_edges(shape: Shape) -> Int {
+  Int(shape.left) + Int(shape.right) + Int(shape.top) + Int(shape.bottom)
 }
 
 pub table kind_with(sky_edges: Int) -> Kind {
@@ -21,13 +22,13 @@ pub table kind_with(sky_edges: Int) -> Kind {
   else  => :bird
 }
 
-pub fn kind_of(pattern: Pattern) -> Kind {
+pub fn kind_of(shape: Shape) -> Kind {
   // The majority of the edges decides, and a tie makes a changeling.
-  spec edges = [pattern.left, pattern.right, pattern.top, pattern.bottom]
+  spec edges = [shape.left, shape.right, shape.top, shape.bottom]
   claim (result == :fish) == (edges.count(bend => bend == :sea) >= 3)
   claim (result == :bird) == (edges.count(bend => bend == :sky) >= 3)
 
-  kind_with(sky_edges(pattern))
+  kind_with(sky_edges(shape))
 }
 
 pub fn kind_at(floor: Floor, tile: Tile) -> Kind { kind_of(floor.sides(tile)) }
@@ -43,16 +44,16 @@ pub fn count(floor: Floor, kind: Kind) -> Size {
   floor.tiles().count(tile => kind_at(floor, tile) == kind)
 }
 
-// The patterns that make `kind`, from the most fishlike to the most birdlike.
-pub fn patterns_of(kind: Kind) -> List<Pattern> {
-  var patterns = List<Pattern>()
+// The shapes that make `kind`, from the most fishlike to the most birdlike.
+pub fn shapes_of(kind: Kind) -> List<Shape> {
+  var shapes = List<Shape>()
   for left in Bend.all {
     for right in Bend.all {
       for bottom in Bend.all {
-        for top in Bend.all { patterns.push(Sides { left, right, top, bottom }) }
+        for top in Bend.all { shapes.push(Sides { left, right, top, bottom }) }
       }
     }
   }
 
-  patterns.filter(pattern => kind_of(pattern) == kind).sorted_by(sky_edges)
+  shapes.filter(shape => kind_of(shape) == kind).sorted_by(sky_edges)
 }

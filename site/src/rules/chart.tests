@@ -1,8 +1,8 @@
 import ./helpers { floor_of }
 
-test "the sixteen patterns are five fish, six changelings and five birds" {
-  expect Kind.all.map(kind => patterns_of(kind).size) == [5, 6, 5]
-  expect Set.of(Kind.all.flat_map(patterns_of)).size == 16
+test "the sixteen shapes are five fish, six changelings and five birds" {
+  expect Kind.all.map(kind => shapes_of(kind).size) == [5, 6, 5]
+  expect Set.of(Kind.all.flat_map(shapes_of)).size == 16
 }
 
 test "each edge that bends to the sky takes a fish closer to a bird" {

@@ -8,7 +8,7 @@ var tile: Tile? = none
 var edge: Edge? = none
 
 // The pointer may have been left over a tile of the last puzzle, which this floor doesn't have.
-pub live pattern = if @tile is some(tile) and play.current.floor.has_tile(tile) {
+pub live shape = if @tile is some(tile) and play.current.floor.has_tile(tile) {
   some(play.current.floor.sides(tile))
 } else {
   none

@@ -1,7 +1,7 @@
 // The chart, drawn from the same table that the rules use.
 import ../art/figure
 import ../art/outline
-import ../rules/chart { Kind, Pattern }
+import ../rules/chart { Kind, Shape }
 import ../rules/lane { Bend }
 import ../state/attention
 import ./creature { Creature }
@@ -22,7 +22,7 @@ pub view ChartPanel() {
           <span class="muted rule">"{counts_for(kind).join(" or ")} to the sky"</span>
         </h3>
         <div class="specimens">
-          for i, pattern in chart.patterns_of(kind) key i { <Specimen pattern={pattern}/> }
+          for i, shape in chart.shapes_of(kind) key i { <Specimen shape={shape}/> }
         </div>
       </div>
     }
@@ -33,23 +33,23 @@ fn counts_for(kind: Kind) -> List<Text> {
   [0, 1, 2, 3, 4].filter(count => chart.kind_with(count) == kind).map(count => "{count}")
 }
 
-view Specimen(pattern: Pattern) {
+view Specimen(shape: Shape) {
   <div
     class="specimen"
-    class.noticed={attention.pattern == pattern}
+    class.noticed={attention.shape == shape}
     role="img"
-    aria-label={describe(pattern)}
-    data-tip={describe(pattern)}
+    aria-label={describe(shape)}
+    data-tip={describe(shape)}
   >
     <svg class="portrait" viewBox={outline.view_box(1, 1)} aria-hidden="true">
-      <Creature pose={figure.resting_pose(pattern)}/>
+      <Creature pose={figure.resting_pose(shape)}/>
     </svg>
     <svg class="key" viewBox="-13 -13 26 26" aria-hidden="true">
       <rect x="-7" y="-7" width="14" height="14"/>
-      <Arrow bend={pattern.left} place="translate(-7 0)"/>
-      <Arrow bend={pattern.right} place="translate(7 0)"/>
-      <Arrow bend={pattern.top} place="translate(0 -7) rotate(-90)"/>
-      <Arrow bend={pattern.bottom} place="translate(0 7) rotate(-90)"/>
+      <Arrow bend={shape.left} place="translate(-7 0)"/>
+      <Arrow bend={shape.right} place="translate(7 0)"/>
+      <Arrow bend={shape.top} place="translate(0 -7) rotate(-90)"/>
+      <Arrow bend={shape.bottom} place="translate(0 7) rotate(-90)"/>
     </svg>
   </div>
 }
@@ -62,12 +62,12 @@ view Arrow(bend: Bend, place: Literal) {
   />
 }
 
-fn describe(pattern: Pattern) -> Text {
+fn describe(shape: Shape) -> Text {
   sides = [
-    ("Left", pattern.left == :sea),
-    ("right", pattern.right == :sky),
-    ("top", pattern.top == :sky),
-    ("bottom", pattern.bottom == :sea),
+    ("Left", shape.left == :sea),
+    ("right", shape.right == :sky),
+    ("top", shape.top == :sky),
+    ("bottom", shape.bottom == :sea),
   ]
 
   sides.map(((side, is_bump)) => "{side} {if is_bump { "bump" } else { "dent" }}").join(", ")

@@ -3,7 +3,7 @@ import ../page_helpers { open_page, push }
 
 with test_tabs
 
-test "the chart shows all sixteen patterns under their kinds" {
+test "the chart shows all sixteen shapes under their kinds" {
   tab = open_page()
   expect tab.texts(css(".chart .noun")) == ["fish", "changeling", "bird"]
   expect tab.texts(css(".chart .rule"))

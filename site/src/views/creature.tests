@@ -46,7 +46,7 @@ test "a fish's eye is in its nose, and a bird's is behind its beak" {
   expect attribute_of(tab, eye, "transform") == "translate(135 20)"
 }
 
-test "the chart draws each pattern whole, under the kind that the rules give it" {
+test "the chart draws each shape whole, under the kind that the rules give it" {
   tab = open_page()
   for bits in 0..16 {
     (left, right, top, bottom) = (bits % 2, bits / 2 % 2, bits / 4 % 2, bits / 8)
