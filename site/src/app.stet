@@ -15,7 +15,7 @@ import ./views/chart_panel { ChartPanel }
 import ./views/help { Help }
 import ./views/message { Message }
 import ./views/picker { Picker }
-import ./views/print_dialog { PrintDialog }
+import ./views/save_dialog { SaveDialog }
 import ./views/score { Scoreboard }
 import ./views/target { Target }
 import ./views/toolbar { Toolbar }
@@ -58,7 +58,7 @@ view Page() {
     match dialogs.shown {
       some(:puzzles) => <Picker on.close={dialogs.close()}/>
       some(:album) => <AlbumDialog on.close={dialogs.close()}/>
-      some(:print) => <PrintDialog on.close={dialogs.close()}/>
+      some(:save) => <SaveDialog on.close={dialogs.close()}/>
       some(:help) => <Help on.close={dialogs.close()}/>
       none => {}
     }

@@ -40,6 +40,6 @@ pub fn run(command: Command) {
     :restart => play.start_over()
     :hint => advice.ask_for_hint()
     :pin => pinning.switch()
-    :save => dialogs.open(:print)
+    :save => dialogs.open(:save)
   }
 }

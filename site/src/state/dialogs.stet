@@ -1,6 +1,6 @@
 // Which dialog is open.
 
-pub type Dialog = puzzles | album | print | help
+pub type Dialog = puzzles | album | save | help
 
 pub var shown: Dialog? = none
 

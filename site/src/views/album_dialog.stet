@@ -10,9 +10,9 @@ import ../rules/name
 import ../state/album
 import ../state/links
 import ../state/play
+import ../state/prints
 import ../state/progress
 import ./picture { Picture }
-import ./print_dialog
 import ./record { Record }
 import ./titled_dialog { TitledDialog }
 
@@ -62,11 +62,7 @@ view Card(listed: Entry, on.leave, on.remove) {
   live census = Kind.all.map(kind => chart.count(@finish, kind).with_noun(kind.noun, kind.plural))
 
   fn save_print() {
-    print_dialog.download(
-      @finish,
-      listed.scheme,
-      print.caption_for(listed.name, listed.presses.size),
-    )
+    prints.download(@finish, listed.scheme, print.caption_for(listed.name, listed.presses.size))
   }
 
   fn open(game: Bookmark) {

@@ -41,7 +41,7 @@ pub view Victory(goal: Goal) {
         "Matched in {@count}. It can be done in {goal.par}."
       }
     </p>
-    <button on.click={dialogs.open(:print)}>"Save pattern"</button>
+    <button on.click={dialogs.open(:save)}>"Save pattern"</button>
     <button class="primary" on.click={play.open_next()}>
       "Next puzzle" <Icon name={icons.arrow_right}/>
     </button>

@@ -1,10 +1,10 @@
-// The dialog that saves the floor as a picture, or in the album.
-import browser
+// The dialog that saves the floor as a print, or in the album.
 import icons { Icon }
 import ../art/inks { Inks, Scheme }
 import ../art/print { Caption }
 import ../rules/floor { Floor }
 import ../state/play
+import ../state/prints
 import ./add_form { AddForm }
 import ./picture { Picture }
 import ./titled_dialog { TitledDialog }
@@ -12,7 +12,7 @@ import ./titled_dialog { TitledDialog }
 // The choice of colors lasts from one print to the next.
 var scheme = Scheme.tide
 
-pub view PrintDialog(on.close) {
+pub view SaveDialog(on.close) {
   <TitledDialog title="Save your pattern" on.close={on.close()}>
     <Preview ground={play.current.floor} palette={@scheme.inks()} words={caption()}/>
     <div class="choices">
@@ -23,7 +23,11 @@ pub view PrintDialog(on.close) {
           </button>
         }
       </div>
-      <button class="primary" autofocus on.click={download(play.current.floor, @scheme, caption())}>
+      <button
+        class="primary"
+        autofocus
+        on.click={prints.download(play.current.floor, @scheme, caption())}
+      >
         <Icon name={icons.download}/>"Save SVG"
       </button>
     </div>
@@ -40,9 +44,4 @@ view Preview(ground: Floor, palette: Inks, words: Caption) {
 
 fn caption() -> Caption {
   print.caption_for(play.posed.title, play.current.presses.size, is_won: play.current.is_won())
-}
-
-pub fn download(ground: Floor, colors: Scheme, words: Caption) {
-  drawing = print.svg(ground, colors.inks(), words)
-  Files.download(File([drawing], words.file_name(), type: "image/svg+xml"))
 }
