@@ -16,7 +16,7 @@ import ./views/help { Help }
 import ./views/message { Message }
 import ./views/picker { Picker }
 import ./views/save_dialog { SaveDialog }
-import ./views/score { Scoreboard }
+import ./views/scoreboard { Scoreboard }
 import ./views/target { Target }
 import ./views/toolbar { Toolbar }
 

@@ -12,8 +12,8 @@ import ../state/links
 import ../state/play
 import ../state/prints
 import ../state/progress
+import ./card_status { CardStatus }
 import ./picture { Picture }
-import ./record { Record }
 import ./titled_dialog { TitledDialog }
 
 pub view AlbumDialog(on.close) {
@@ -94,7 +94,7 @@ view Card(listed: Entry, on.leave, on.remove) {
     />
     if @challenge is some(made) {
       <div class="row standing">
-        <Record
+        <CardStatus
           par={made.par}
           best={@standing.best}
           kept={@standing.kept(:entry(listed.id, made))}

@@ -3,7 +3,7 @@ import ../rules/bump
 import ../state/advice
 import ../state/pinning { Refusal }
 import ../state/play
-import ./score { Victory }
+import ./victory { Victory }
 
 pub view Message() {
   <div class="message" role="status" tabindex="-1">

@@ -6,7 +6,7 @@ import ../rules/name
 import ../rules/open_sea { Depth }
 import ../state/play
 import ../state/progress
-import ./record { Record }
+import ./card_status { CardStatus }
 import ./target { Mosaic }
 import ./titled_dialog { TitledDialog }
 
@@ -74,7 +74,7 @@ view Card(place: Place, on.pick) {
   <button class="plain puzzle" aria-current={play.chosen == :journey(place)} on.click={on.pick()}>
     <span aria-hidden="true"><Mosaic target={goal.target}/></span>
     <span class="name">"{place + 1}. {@posed.title}"</span>
-    <Record
+    <CardStatus
       par={goal.par}
       best={progress.best.get(@posed.title)}
       kept={progress.games.kept(:journey(place))}

@@ -1,10 +1,10 @@
 import ../rules/bookmark { Bookmark }
 import ../rules/game
 import ../rules/scores
-import ./score { StarRow }
+import ./star_row { StarRow }
 
 // A puzzle's best score and its unfinished game, for its card.
-pub view Record(par: Int, best: Int?, kept: Bookmark?) {
+pub view CardStatus(par: Int, best: Int?, kept: Bookmark?) {
   <span class="record">
     if scores.counted(best, par) is some(presses) {
       <StarRow earned={game.stars(presses, par)}/>
