@@ -19,6 +19,12 @@ pub fn push(tab: BrowserTab, bumps: [Str]) {
   wait(3s)
 }
 
+// Presses the second edge in each of these rows, counted from 0. An edge between two tiles is
+// always a bump, whatever was dealt.
+pub fn press_in_rows(tab: BrowserTab, rows: [Int]) {
+  for row in rows { tab.press_in(css("#edge-row-{row}-1"), "enter") }
+}
+
 // The text of the one element that matches.
 pub fn text_of(tab: BrowserTab, selector: Str) -> Text {
   [text] = tab.texts(css(selector)) else panic("there should be just one")
@@ -26,8 +32,8 @@ pub fn text_of(tab: BrowserTab, selector: Str) -> Text {
 }
 
 // Opens the page with few frames, for a test that isn't about the animation.
-pub fn open_page() -> BrowserTab {
-  tab = open_tab("/")
+pub fn open_page(address: Str = "/") -> BrowserTab {
+  tab = open_tab(address)
   tab.set_frame_rate(4)
   tab
 }
@@ -62,6 +68,13 @@ pub fn all_saved(tab: BrowserTab) -> List<(Text, Text?)> {
   tab.stored_keys(:local).map(key => (key, tab.stored(:local, key)))
 }
 
+// The one saved key that starts with `prefix`.
+pub fn only_key(tab: BrowserTab, prefix: Str) -> Text {
+  [key] = tab.stored_keys(:local).filter(key => key.starts_with(prefix))
+    else panic("there should be just one")
+  key
+}
+
 // The address of a puzzle on Crosscurrent's floor, with a target such as "cFFF-Bccc-cFFF".
 pub fn calm_link(name: Str, target: Str) -> Text {
   "/#puzzle.{codec.base64_url(name)}.00000-00000-00000.0000-0000-0000-0000.{target}"
@@ -86,12 +99,29 @@ pub fn open_with_harbor() -> BrowserTab {
   tab
 }
 
-// The text of each match in the album, which is closed again.
-pub fn in_album(tab: BrowserTab, selector: Str = ".entry h3") -> List<Text> {
-  tab.click("Album")
+// The text of each match in a dialog, which is opened for that and closed again.
+pub fn in_dialog(tab: BrowserTab, opener: Str, selector: Str) -> List<Text> {
+  tab.click(opener)
   found = tab.texts(css(selector))
   tab.click("Close")
   found
+}
+
+pub fn entry_names(tab: BrowserTab) -> List<Text> { in_dialog(tab, "Album", ".entry h3") }
+
+// What Puzzles offers in the open sea and for a shared puzzle, as in "Back to The Reef".
+pub fn ways_back(tab: BrowserTab) -> List<Text> {
+  in_dialog(tab, "Puzzles", ".ways-back button, .shared button")
+}
+
+// What the journey's cards say is in progress, as in "2. In progress: 1 press".
+pub fn in_progress(tab: BrowserTab) -> List<Text> {
+  var notes = List<Text>(), number = 0
+  for line in in_dialog(tab, "Puzzles", ".puzzle .name, .unfinished") {
+    if line.starts_with("{number + 1}. ") { number += 1 } else { notes.push("{number}. {line}") }
+  }
+
+  notes
 }
 
 // Opens the album, and clicks one of an entry's buttons.

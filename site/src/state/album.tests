@@ -1,8 +1,8 @@
 // Playing the album's entries.
 import test_tabs { BrowserTab, css, role }
 import ../page_helpers {
-  add_as, attribute_of, choose, heading, in_album, kinds, open_page, open_puzzle, open_with_harbor,
-  pick_puzzle, push, remove_entry, target_kinds, text_of,
+  add_as, attribute_of, choose, entry_names, heading, in_dialog, kinds, only_key, open_page,
+  open_puzzle, open_with_harbor, pick_puzzle, push, remove_entry, target_kinds, text_of,
 }
 
 with test_tabs
@@ -10,13 +10,8 @@ with test_tabs
 const nose = "Nose in row 2, column 1"
 const fin = "Fin in row 3, column 1"
 
-fn standings(tab: BrowserTab) -> List<Text> { in_album(tab, ".entry h3, .record, .unfinished") }
-
-fn journey_notes(tab: BrowserTab) -> List<Text> {
-  tab.click("Puzzles")
-  notes = tab.texts(css(".best, .unfinished"))
-  tab.click("Close")
-  notes
+fn standings(tab: BrowserTab) -> List<Text> {
+  in_dialog(tab, "Album", ".entry h3, .record, .unfinished")
 }
 
 test "an entry is a puzzle whose par is the fewest presses, with a score of its own" {
@@ -41,7 +36,7 @@ test "an entry is a puzzle whose par is the fewest presses, with a score of its 
   choose(tab, "First Flight", "Play")
   push(tab, [nose])
   expect standings(tab) == ["First Flight", "1 / par 1", "Harbor", "2 / par 2"]
-  expect journey_notes(tab) == ["In progress: 2 presses"]
+  expect in_dialog(tab, "Puzzles", ".best, .unfinished") == ["In progress: 2 presses"]
 }
 
 test "an entry keeps its game and its best score, as a journey card does" {
@@ -76,7 +71,7 @@ test "an entry that's all fish says why it can't be played" {
   push(tab, ["Nose in row 1, column 1"])
   push(tab, ["Beak in row 1, column 4"])
   _ = add_as(tab, "Calm")
-  expect in_album(tab, ".standing, .entry button")
+  expect in_dialog(tab, "Album", ".standing, .entry button")
     == ["It's all fish, so there's no puzzle to play or send.", "Print", "Keep shaping", "Remove"]
 }
 
@@ -150,7 +145,7 @@ test "a damaged game loses neither its entry nor another's game" {
   _ = add_as(tab, "Row")
   choose(tab, "Harbor", "Play")
   push(tab, [fin])
-  [key] = tab.stored_keys(:local).filter(key => key.starts_with("standing/")) else panic("no game")
+  key = only_key(tab, "standing/")
   choose(tab, "Row", "Play")
   push(tab, [fin])
   tab.store(:local, key, `{"presses":[{`)
@@ -211,6 +206,6 @@ test "an entry that's removed during its game can be won after a reload, and lea
   expect tab.texts(css(".eyebrow, .title, .presses, .par"))
     == ["From your album", "Harbor", "1", "2"]
   push(tab, [fin])
-  expect tab.count(css(".victory .earned")) == 3 and in_album(tab).is_empty()
+  expect tab.count(css(".victory .earned")) == 3 and entry_names(tab).is_empty()
   expect not tab.stored_keys(:local).any(key => key.cut('/').0 is "album" | "standing")
 }

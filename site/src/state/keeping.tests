@@ -2,25 +2,11 @@
 import random
 import test_tabs { BrowserTab, css, open_blank_tab, wait }
 import ../page_helpers {
-  add_as, attribute_of, choose, heading, kinds, open_page, open_puzzle, pick_puzzle, pin, pinned,
-  push, text_of,
+  add_as, attribute_of, choose, heading, in_dialog, in_progress, kinds, open_page, open_puzzle,
+  pick_puzzle, pin, pinned, press_in_rows, push, text_of, ways_back,
 }
 
 with test_tabs
-
-// What the cards say is in progress, as in "2. In progress: 1 press".
-fn in_progress(tab: BrowserTab) -> List<Text> {
-  tab.click("Puzzles")
-  var notes = List<Text>()
-  for number in 1..=15 {
-    for note in tab.texts(css(".puzzle:nth-child({number}) .unfinished")) {
-      notes.push("{number}. {note}")
-    }
-  }
-
-  tab.click("Close")
-  notes
-}
 
 test "two puzzles each keep their game, which the card and \"Next puzzle\" bring back" {
   tab = open_puzzle(2)
@@ -137,16 +123,6 @@ fn seen(tab: BrowserTab) -> Seen {
   }
 }
 
-fn ways_back(tab: BrowserTab) -> List<Text> {
-  tab.click("Puzzles")
-  labels = tab.texts(css(".ways-back button"))
-  tab.click("Close")
-  labels
-}
-
-// An edge between two tiles is always a bump, whatever was dealt.
-fn press_in_row(tab: BrowserTab, row: Int) { tab.press_in(css("#edge-row-{row}-1"), "enter") }
-
 fn win_by_hints(tab: BrowserTab) {
   while not tab.is_disabled("Hint") {
     push(tab, ["Hint"])
@@ -161,11 +137,10 @@ test "each size of open sea keeps a puzzle, until a new one has its first press"
   set_time_limit(2m)
   tab = open_page()
   push(tab, ["Puzzles", "The Reef"])
-  press_in_row(tab, 0)
-  press_in_row(tab, 1)
+  press_in_rows(tab, [0, 1])
   reef = seen(tab)
   push(tab, ["Puzzles", "The Deep"])
-  press_in_row(tab, 0)
+  press_in_rows(tab, [0])
   deep = seen(tab)
   expect (reef.presses, deep.presses) == ("2", "1")
   pick_puzzle(tab, 1)
@@ -183,7 +158,7 @@ test "each size of open sea keeps a puzzle, until a new one has its first press"
 
   push(tab, ["Puzzles", "The Reef"])
   newest = seen(tab)
-  press_in_row(tab, 0)
+  press_in_rows(tab, [0])
   tab.click("Restart")
   expect ways_back(tab) == ["Back to The Deep"]
   pick_puzzle(tab, 1)
@@ -213,7 +188,7 @@ test "a win ends an open-sea puzzle's keeping, and Undo keeps it again" {
 test "the journey's last \"Next puzzle\" deals a new reef, and leaves the kept one" {
   tab = open_page()
   push(tab, ["Puzzles", "The Reef"])
-  press_in_row(tab, 0)
+  press_in_rows(tab, [0])
   reef = seen(tab)
   pick_puzzle(tab, 15)
   win_by_hints(tab)
@@ -226,9 +201,9 @@ test "the journey's last \"Next puzzle\" deals a new reef, and leaves the kept o
 test "a tab is offered the way back to its own open-sea puzzle, once another has played on" {
   behind = open_page()
   push(behind, ["Puzzles", "The Reef"])
-  press_in_row(behind, 0)
+  press_in_rows(behind, [0])
   ahead = open_page()
-  press_in_row(ahead, 1)
+  press_in_rows(ahead, [1])
   expect ways_back(ahead).is_empty()
   push(behind, ["Puzzles", "Back to The Reef"])
   expect seen(behind) == seen(ahead) and heading(behind) == "The Reef 2"
@@ -397,9 +372,7 @@ test "scores that can't be read are lost together, and the kept games stay" {
   push(tab, ["Nose in row 2, column 2"])
   tab.store(:local, "scores", `{"best":{"First Flight":1,"Crosscurrent":3}`)
   tab.reload()
-  tab.click("Puzzles")
-  expect tab.count(css(".best")) == 0
-  tab.click("Close")
+  expect in_dialog(tab, "Puzzles", ".best").is_empty()
   expect in_progress(tab) == ["3. In progress: 1 press"]
   push(tab, ["Fin in row 3, column 3"])
   tab.reload()
@@ -452,7 +425,7 @@ fn Model.take_step(edit self, tab: BrowserTab, step: Step, row: Int) {
   before = seen_if_puzzle(tab)
   match step {
     :press => {
-      press_in_row(tab, row)
+      press_in_rows(tab, [row])
       if before is not some(game) or not is_match(game) { @hear_move(tab) }
     }
     :win => if not tab.is_disabled("Hint") {
@@ -520,8 +493,6 @@ test "two tabs that play at random agree with a plain model of what's kept" {
     wait(3s)
     on_floor = seen_if_puzzle(tab)
     expect tab.is_visible("Next puzzle") == (on_floor is some(game) and is_match(game))
-    tab.click("Puzzles")
-    expect tab.texts(css(".unfinished, .ways-back button")) == model.offers(on_floor)
-    tab.click("Close")
+    expect in_dialog(tab, "Puzzles", ".unfinished, .ways-back button") == model.offers(on_floor)
   }
 }

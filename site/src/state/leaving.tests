@@ -2,8 +2,8 @@
 // The model goes by README.md's words, and calls none of the page's rules.
 import json
 import random
-import test_tabs { BrowserTab, css, wait }
-import ../page_helpers { open_page, pick_puzzle, text_of }
+import test_tabs { BrowserTab, wait }
+import ../page_helpers { open_page, pick_puzzle, press_in_rows, text_of }
 import ../rules/bookmark { Bookmark }
 import ../rules/choice { Choice }
 
@@ -78,7 +78,7 @@ fn Model.take_step(edit self, tab: BrowserTab, side: Int, step: Step) {
   rows = seat.floor().rows
   match step {
     :press(row) => if seat.floor().chosen is :free_play(_) {
-      tab.press_in(css("#edge-row-{row}-1"), "enter")
+      press_in_rows(tab, [row])
       @move_to(side, rows + [row], is_leaving: false)
     }
     :undo => if seat.at > 0 {

@@ -1,8 +1,8 @@
 import codec
-import test_tabs { BrowserTab, css, open_tab, role, wait }
+import test_tabs { css, role, wait }
 import ../page_helpers {
-  add_as, all_saved, choose, in_album, calm_link, heading, kinds, open_page, open_puzzle,
-  pick_puzzle, push, target_kinds, text_of,
+  add_as, all_saved, calm_link, choose, entry_names, heading, kinds, open_page, open_puzzle,
+  pick_puzzle, push, target_kinds, text_of, ways_back,
 }
 
 with test_tabs
@@ -14,19 +14,6 @@ const ebb = "/#puzzle.{codec.base64_url(ebb_name)}.000000-000010-000000"
 
 const harbor = calm_link("Harbor", "cFFF-Bccc-cFFF")
 const refusal = "This link doesn't hold a puzzle."
-
-fn open_link(address: Str) -> BrowserTab {
-  tab = open_tab(address)
-  tab.set_frame_rate(4)
-  tab
-}
-
-fn way_back(tab: BrowserTab) -> Text {
-  tab.click("Puzzles")
-  labels = tab.texts(css(".shared button"))
-  tab.click("Close")
-  labels.join("")
-}
 
 test "Copy link copies an entry's link and shows it, and it holds no presses" {
   tab = open_puzzle(3)
@@ -40,40 +27,40 @@ test "Copy link copies an entry's link and shows it, and it holds no presses" {
 }
 
 test "a link opens its puzzle, and resumes it until it's won" {
-  tab = open_link(ebb)
+  tab = open_page(ebb)
   expect tab.texts(css(".eyebrow, .title, .par")) == ["Shared puzzle", ebb_name, "1"]
   expect kinds(tab) == "f".repeat(15) and target_kinds(tab) == "fffff" + "fcccf" + "fffff"
   push(tab, ["Beak in row 2, column 4"])
   expect text_of(tab, ".advice").starts_with("The target is out of reach")
   pick_puzzle(tab, 4)
   tab.reload()
-  expect heading(tab) == "Undertow 0" and way_back(tab) == "Back to {ebb_name}"
+  expect heading(tab) == "Undertow 0" and ways_back(tab) == ["Back to {ebb_name}"]
 
   tab.visit(ebb)
-  expect heading(tab) == "{ebb_name} 1" and way_back(tab) == ""
+  expect heading(tab) == "{ebb_name} 1" and ways_back(tab).is_empty()
   push(tab, ["Undo", "Nose in row 2, column 2"])
   expect tab.count(css(".victory .earned")) == 3
   tab.click("Next puzzle")
   expect tab.is_visible(role(:dialog, "Puzzles")) and tab.count(css(".best")) == 0
   tab.click(css(".puzzle:first-child"))
-  expect way_back(tab) == "" and heading(open_link(ebb)) == "{ebb_name} 0"
-  expect in_album(tab).is_empty()
+  expect ways_back(tab).is_empty() and heading(open_page(ebb)) == "{ebb_name} 0"
+  expect entry_names(tab).is_empty()
 }
 
 test "a link that's followed as the page loads takes no presses from the last game" {
   push(open_puzzle(2), ["Nose in row 1, column 2"])
-  tab = open_link(harbor)
+  tab = open_page(harbor)
   expect heading(tab) == "Harbor 0" and tab.address() == "/"
   push(tab, ["Nose in row 2, column 3", "Nose in row 2, column 1"])
-  expect heading(open_link(harbor)) == "Harbor 2"
+  expect heading(open_page(harbor)) == "Harbor 2"
   tab.reload()
   expect heading(tab) == "Harbor 2"
 }
 
 test "one shared puzzle is kept, even at 0 presses, until another has its first press" {
-  tab = open_link(harbor)
+  tab = open_page(harbor)
   pick_puzzle(tab, 1)
-  expect way_back(tab) == ""
+  expect ways_back(tab).is_empty()
   tab.visit(harbor)
   push(tab, ["Nose in row 2, column 1", "Restart"])
 
@@ -100,7 +87,7 @@ test "a link that holds no puzzle says so, opens the last game and saves nothing
   push(first, ["Nose in row 2, column 1"])
   saved = all_saved(first)
   first.visit(address)
-  for tab in [first, open_link(address)] {
+  for tab in [first, open_page(address)] {
     expect tab.texts(css(".alert")) == [refusal]
     expect heading(tab) == "Crosscurrent 1" and kinds(tab) == "ffff" + "cccc" + "ffff"
     expect all_saved(tab) == saved
@@ -108,7 +95,7 @@ test "a link that holds no puzzle says so, opens the last game and saves nothing
 }
 
 test "the refusal stays until the player goes on" {
-  tab = open_link("/#puz")
+  tab = open_page("/#puz")
   wait(1m)
   expect tab.is_visible(refusal) and all_saved(tab).is_empty()
   push(tab, ["Nose in row 2, column 1", "Undo"])
@@ -138,18 +125,18 @@ test "a pattern that a link takes off the floor is kept" {
 }
 
 test "a shared puzzle that couldn't be saved is kept in the tab, and saved once there's room" {
-  tab = open_link(harbor)
+  tab = open_page(harbor)
   tab.set_storage_full(true)
   push(tab, ["Nose in row 2, column 1"])
   pick_puzzle(tab, 3)
-  expect way_back(tab) == "Back to Harbor"
+  expect ways_back(tab) == ["Back to Harbor"]
   tab.set_storage_full(false)
   pick_puzzle(tab, 4)
-  expect heading(open_link(harbor)) == "Harbor 1"
+  expect heading(open_page(harbor)) == "Harbor 1"
 }
 
 test "the widest name fits a phone" {
-  tab = open_link(calm_link("W".repeat(40), "cFFF-Bccc-cFFF"))
+  tab = open_page(calm_link("W".repeat(40), "cFFF-Bccc-cFFF"))
   tab.resize(360, 740)
   push(tab, ["Nose in row 2, column 1"])
   expect not tab.overflows_horizontally(css("html"))

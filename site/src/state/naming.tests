@@ -1,7 +1,7 @@
 // Names that have nothing to see.
 import test_tabs { BrowserTab, css }
 import ../page_helpers {
-  add_as, calm_link, choose, in_album, open_page, pick_puzzle, push, text_of,
+  add_as, calm_link, choose, entry_names, open_page, pick_puzzle, push, text_of,
 }
 
 with test_tabs
@@ -14,7 +14,7 @@ test "a name that's one zero-width space is shown as \"Untitled\"" {
   pick_puzzle(tab, 4)
   push(tab, ["Puzzles", "Back to Untitled"])
   _ = add_as(tab, "\u{200b}")
-  expect in_album(tab) == ["Untitled"]
+  expect entry_names(tab) == ["Untitled"]
   choose(tab, "Untitled", "Print")
   expect tab.downloads()[0].text().contains(">Untitled<")
 }

@@ -1,6 +1,6 @@
 import random
 import test_tabs { BrowserTab, css }
-import ../page_helpers { kinds, open_page, open_puzzle, pick_puzzle, push, text_of }
+import ../page_helpers { kinds, open_page, open_puzzle, pick_puzzle, press_in_rows, push, text_of }
 
 with test_tabs
 
@@ -197,11 +197,6 @@ test "the way back is offered only for a pattern that isn't on the floor" {
   expect tab.is_visible(way_back)
   push(tab, [way_back, css("#edge-row-3-2"), "Puzzles"])
   expect not tab.is_visible(way_back)
-}
-
-// An edge between two tiles is always a bump, whatever was dealt.
-fn press_in_rows(tab: BrowserTab, rows: [Int]) {
-  for row in rows { tab.press_in(css("#edge-row-{row}-1"), "enter") }
 }
 
 fn open_pattern(rows: [Int]) -> BrowserTab {

@@ -1,8 +1,8 @@
 import json
 import test_tabs { BrowserTab, css }
 import ../page_helpers {
-  add_as, heading, choose, remove_entry, attribute_of, in_album, open_page, open_puzzle,
-  open_with_harbor, push, text_of,
+  add_as, attribute_of, choose, entry_names, heading, in_dialog, only_key, open_page, open_puzzle,
+  open_with_harbor, push, remove_entry, text_of,
 }
 import ../rules/floor
 
@@ -35,7 +35,7 @@ test "a repeated pattern or a bad name is refused, and the newest entry comes fi
   _ = add_as(tab, "First Flight")
   tab.click("Undo")
   _ = add_as(tab, "Harbor")
-  expect in_album(tab) == ["Harbor", "First Flight", "Harbor"]
+  expect entry_names(tab) == ["Harbor", "First Flight", "Harbor"]
 }
 
 test "the name starts as the game's title, and nothing can be added before a press" {
@@ -45,7 +45,7 @@ test "the name starts as the game's title, and nothing can be added before a pre
   tab.press_in("Name", "enter")
   expect text_of(tab, ".outcome") == "A game needs a press before it can be added."
   tab.click("Close")
-  expect in_album(tab, ".tally")[0].starts_with("Your album is empty.")
+  expect in_dialog(tab, "Album", ".tally")[0].starts_with("Your album is empty.")
 }
 
 test "the dialog says so if the browser can't save an entry, which can then be tried again" {
@@ -53,10 +53,10 @@ test "the dialog says so if the browser can't save an entry, which can then be t
   tab.click("Undo")
   tab.set_storage_full(true)
   expect add_as(tab, "Row") == "This browser couldn't save it, so it wasn't added."
-  expect in_album(tab) == ["Harbor"]
+  expect entry_names(tab) == ["Harbor"]
   tab.set_storage_full(false)
   _ = add_as(tab, "Row")
-  expect in_album(open_page()) == ["Row", "Harbor"]
+  expect entry_names(open_page()) == ["Row", "Harbor"]
 }
 
 test "an open album shows what another tab adds" {
@@ -68,7 +68,7 @@ test "an open album shows what another tab adds" {
 
 test "one damaged entry loses no other, and isn't saved over" {
   tab = open_with_harbor()
-  [key] = tab.stored_keys(:local).filter(key => key.starts_with("album/")) else panic("no entry")
+  key = only_key(tab, "album/")
   saved = tab.stored(:local, key) else panic("no entry")
   damaged = each("", saved.first_bytes(saved.size - 9), saved.replace(`"at":2`, `"at":9`))
   tab.click("Undo")
@@ -77,7 +77,7 @@ test "one damaged entry loses no other, and isn't saved over" {
   tab.reload()
   tab.click("Undo")
   _ = add_as(tab, "Half")
-  expect in_album(tab) == ["Half", "Row"] and tab.stored(:local, key) == damaged
+  expect entry_names(tab) == ["Half", "Row"] and tab.stored(:local, key) == damaged
 }
 
 test "an entry's print has its own name, colors and floor" {
@@ -96,7 +96,7 @@ test "an entry's print has its own name, colors and floor" {
 
 // Adds copies of the one entry, as if each had come from another game.
 fn fill_album(tab: BrowserTab, copies: Int) {
-  [key] = tab.stored_keys(:local).filter(key => key.starts_with("album/")) else panic("no entry")
+  key = only_key(tab, "album/")
   first = json.decode<Entry>(tab.stored(:local, key) else "")
   edges = first.start.edges().filter(edge => floor.is_bump(first.start, edge))
   for i in 0..copies {
@@ -132,7 +132,7 @@ test "a full album fits a phone, and refuses more until an entry is removed" {
   tab.click("Close")
   _ = add_as(tab, "Last")
   tab.reload()
-  expect in_album(tab) == ["Last"] + names[..29]
+  expect entry_names(tab) == ["Last"] + names[..29]
 }
 
 test "removing an entry leaves another of the same name" {

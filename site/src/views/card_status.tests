@@ -1,16 +1,16 @@
-import test_tabs { BrowserTab, css }
-import ../page_helpers { choose, open_page, open_with_harbor, pick_puzzle, push, text_of }
+import test_tabs { BrowserTab }
+import ../page_helpers {
+  choose, in_dialog, only_key, open_page, open_with_harbor, pick_puzzle, push,
+}
 
 with test_tabs
 
 const nose = "Nose in row 2, column 1"
 
-// What a card says of its score, and its stars.
+// What a card says of its score, and its stars. Each star that's earned is a match with no text.
 fn record_on(tab: BrowserTab, dialog: Str, card: Str) -> (Text, Int) {
-  tab.click(dialog)
-  shown = (text_of(tab, "{card} .record"), tab.count(css("{card} .earned")))
-  tab.click("Close")
-  shown
+  found = in_dialog(tab, dialog, "{card} :is(.record, .earned)")
+  (found.join(""), found.size - 1)
 }
 
 fn journey_record(tab: BrowserTab, number: Int) -> (Text, Int) {
@@ -20,7 +20,7 @@ fn journey_record(tab: BrowserTab, number: Int) -> (Text, Int) {
 // Leaves the tab playing Harbor, whose par is 2.
 fn open_harbor_with(best: Int) -> BrowserTab {
   tab = open_with_harbor()
-  [key] = tab.stored_keys(:local).filter(key => key.starts_with("album/")) else panic("no entry")
+  key = only_key(tab, "album/")
   tab.store(:local, key.replace("album/", "standing/"), "\{\"best\":{best}}")
   choose(tab, "Harbor", "Play")
   tab
