@@ -161,3 +161,26 @@ pub fn pinned(tab: BrowserTab) -> List<Text> {
   expect tab.count(css(".pin")) == places.size
   places
 }
+
+// All that tells one game from another.
+pub data Seen { title: Text, target: Text, par: Text, kinds: Text, presses: Text }
+
+pub fn seen(tab: BrowserTab) -> Seen {
+  Seen {
+    title: text_of(tab, ".title"),
+    target: attribute_of(tab, ".target .mosaic", "aria-label"),
+    par: text_of(tab, ".par"),
+    kinds: kinds(tab),
+    presses: text_of(tab, ".presses"),
+  }
+}
+
+pub fn win_by_hints(tab: BrowserTab) {
+  while not tab.is_disabled("Hint") {
+    push(tab, ["Hint"])
+    shape = attribute_of(tab, ".hint .glow", "d")
+    tab.press_in(css(".bump[d=\"{shape}\"]"), "enter")
+  }
+
+  wait(3s)
+}

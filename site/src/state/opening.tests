@@ -1,8 +1,8 @@
 // What opening a game does to Undo, Redo and the pins.
 import test_tabs { BrowserTab, css }
 import ../page_helpers {
-  all_saved, calm_link, choose, click_creature, heading, is_pin_on, open_page, open_with_harbor,
-  pin, pinned, push, text_of,
+  all_saved, choose, click_creature, heading, is_pin_on, open_page, open_puzzle, open_with_harbor,
+  pick_puzzle, pin, pinned, push, text_of,
 }
 
 with test_tabs
@@ -45,4 +45,12 @@ test "a refused link leaves the last game on the floor, with its Redo and its pi
   expect all_saved(tab) == saved
   tab.click("Puzzles")
   expect not tab.is_visible("Back to your pattern")
+}
+
+test "picking the game that's on the floor keeps its Redo" {
+  tab = open_puzzle(2)
+  push(tab, ["Nose in row 2, column 1", "Nose in row 3, column 1", each("Undo", "Restart")])
+  pick_puzzle(tab, 2)
+  tab.click(if tab.is_disabled("Redo") { "Undo" } else { "Redo" })
+  expect heading(tab) == "Crosscurrent 2"
 }

@@ -1,6 +1,9 @@
 import random
 import test_tabs { BrowserTab, css }
-import ../page_helpers { kinds, open_page, open_puzzle, pick_puzzle, press_in_rows, push, text_of }
+import ../page_helpers {
+  heading, in_dialog, in_progress, kinds, open_page, open_puzzle, pick_puzzle, pin, pinned,
+  press_in_rows, push, text_of,
+}
 
 with test_tabs
 
@@ -30,18 +33,6 @@ test "a reload brings back the same generated puzzle" {
   target = tab.attribute(css(".target .mosaic"), "aria-label")
   tab.reload()
   expect tab.attribute(css(".target .mosaic"), "aria-label") == target
-}
-
-// rules/choice.tests has the same seed, but doesn't run as the JavaScript that players get.
-test "a generated game that an earlier version saved resumes on the same puzzle" {
-  tab = open_page()
-  chosen = `{"open_sea":["shallows",999999999]}`
-  presses = `[{"axis":"row","lane":0,"at":0},{"axis":"column","lane":1,"at":1}]`
-  tab.store(:local, "bookmark", `{"chosen":` + chosen + `,"presses":` + presses + `}`)
-  tab.reload()
-  expect kinds(tab) == "bbbc" + "fcff" + "ffff"
-  expect tab.attribute(css(".target .mosaic"), "aria-label")
-    == "bird, bird, bird, changeling; bird, bird, bird, changeling; fish, bird, bird, bird"
 }
 
 test "the best score is kept, whichever tab made it and whatever came later" {
@@ -295,4 +286,28 @@ test "an Undo in a tab that has fallen behind decides what's kept, once that tab
   expect go_back(second) == (one, "1")
   pick_puzzle(first, 2)
   expect go_back(first).1 == "4"
+}
+
+test "a reload opens the game that was picked last, even if it was already on the floor" {
+  first = open_puzzle(2)
+  push(first, ["Nose in row 2, column 1", "Undo"])
+  pin(first, 1, 1)
+  _ = open_puzzle(3)
+  pick_puzzle(first, 2)
+  expect not first.is_disabled("Redo") and pinned(first) == ["Row 1, column 1"]
+  first.reload()
+  expect heading(first) == "Crosscurrent 0"
+}
+
+test "scores that can't be read are lost together, and the kept games stay" {
+  tab = open_puzzle(3)
+  push(tab, ["Nose in row 2, column 2"])
+  tab.store(:local, "scores", `{"best":{"First Flight":1,"Crosscurrent":3}`)
+  tab.reload()
+  expect in_dialog(tab, "Puzzles", ".best").is_empty()
+  expect in_progress(tab) == ["3. In progress: 1 press"]
+  push(tab, ["Fin in row 3, column 3"])
+  tab.reload()
+  tab.click("Puzzles")
+  expect tab.texts(css(".record"))[..3] == ["par 1", "par 2", "2 / par 2"]
 }

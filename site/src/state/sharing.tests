@@ -1,5 +1,5 @@
-// Two tabs use the album and links at random, against a plain model. The model goes by the ticket's
-// words and what the tabs show, and calls none of the page's rules.
+// Two tabs use the album and links at random, against a plain model. The model goes by README.md's
+// rules and what the tabs show, and calls none of the page's rules.
 import random
 import test_tabs { BrowserTab, css, wait }
 import ../page_helpers {
