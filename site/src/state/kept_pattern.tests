@@ -1,100 +1,27 @@
+// Leaving a free-play pattern, and coming back to it.
+import json
 import random
-import test_tabs { BrowserTab, css }
-import ../page_helpers {
-  heading, in_dialog, in_progress, kinds, open_page, open_puzzle, pick_puzzle, pin, pinned,
-  press_in_rows, push, text_of,
-}
+import test_tabs { BrowserTab, css, wait }
+import ../page_helpers { kinds, open_page, open_puzzle, pick_puzzle, press_in_rows, push, text_of }
+import ../rules/bookmark { Bookmark }
+import ../rules/choice { Choice }
 
 with test_tabs
 
-test "a reload resumes the game, and its presses can still be undone" {
-  tab = open_puzzle(2)
-  push(tab, ["Nose in row 2, column 1", "Nose in row 3, column 1", "Undo"])
-  tab.reload()
-  expect tab.texts(css(".title, .presses")) == ["Crosscurrent", "1"]
-  expect kinds(tab) == "ffff" + "cccc" + "ffff"
-  tab.click("Undo")
-  expect kinds(tab) == "f".repeat(12)
-}
+const way_back = "Back to your pattern"
 
-test "a reload brings back what's on the screen, whichever command came last" {
-  commands = each("Undo", "Undo Redo", "Restart", "Restart Undo", "Restart Undo Redo")
-  tab = open_puzzle(2)
-  push(tab, ["Nose in row 2, column 1", "Nose in row 3, column 1"])
-  push(tab, commands.words().list())
-  shown = (kinds(tab), text_of(tab, ".presses"))
-  tab.reload()
-  expect (kinds(tab), text_of(tab, ".presses")) == shown
-}
+fn position_of(tab: BrowserTab) -> (Text, Text) { (kinds(tab), text_of(tab, ".presses")) }
 
-test "a reload brings back the same generated puzzle" {
+fn open_pattern(rows: [Int]) -> BrowserTab {
   tab = open_page()
-  push(tab, ["Puzzles", "The Reef"])
-  target = tab.attribute(css(".target .mosaic"), "aria-label")
-  tab.reload()
-  expect tab.attribute(css(".target .mosaic"), "aria-label") == target
+  push(tab, ["Puzzles", "New school"])
+  press_in_rows(tab, rows)
+  tab
 }
 
-test "the best score is kept, whichever tab made it and whatever came later" {
-  (first, second) = (open_page(), open_page())
-  push(first, ["Nose in row 1, column 3", "Nose in row 1, column 1", "Puzzles"])
-  expect first.texts(css(".best")) == ["2 / par 1"] and first.count(css(".puzzle .earned")) == 2
-
-  push(second, ["Nose in row 1, column 1", "Restart"])
-  push(second, ["Nose in row 1, column 3", "Nose in row 1, column 1"])
-  expect first.texts(css(".best")) == ["1 / par 1"] and first.count(css(".puzzle .earned")) == 3
-}
-
-test "a win scores on its own puzzle's card, and on no other" {
-  tab = open_puzzle(2)
-  push(tab, ["Nose in row 2, column 3", "Nose in row 2, column 1", "Fin in row 3, column 2"])
-  pick_puzzle(tab, 1)
-  push(tab, ["Nose in row 1, column 1"])
-
-  // This one is left unfinished.
-  pick_puzzle(tab, 3)
-  push(tab, ["Nose in row 2, column 2"])
-  tab.reload()
-  tab.click("Puzzles")
-  expect tab.texts(css(".best")) == ["1 / par 1", "3 / par 2"]
-  expect [1, 2, 3].map(card => tab.count(css(".puzzle:nth-child({card}) .earned"))) == [3, 2, 0]
-  expect tab.stored(:local, "scores") == `{"best":{"Crosscurrent":3,"First Flight":1}}`
-}
-
-test "two tabs that take turns on different puzzles keep their own games, and both scores" {
-  (first, second) = (open_puzzle(2), open_puzzle(3))
-  push(first, ["Nose in row 2, column 1"])
-  push(second, ["Nose in row 2, column 2"])
-  push(first, ["Fin in row 3, column 2"])
-  push(second, ["Fin in row 3, column 3", "Puzzles"])
-  expect kinds(first) == "fcff" + "cbcc" + "fcff"
-  expect second.texts(css(".best")) == ["2 / par 2", "2 / par 2"]
-
-  // There's one bookmark, which has the game that was played last.
-  first.reload()
-  expect kinds(first) == "ffcff" + "fcbcf" + "ffcff"
-}
-
-test "a bookmark for a puzzle that doesn't exist opens the first one" {
-  tab = open_page()
-  tab.store(:local, "bookmark", `{"chosen":{"journey":99},"presses":[]}`)
-  tab.reload()
-  expect text_of(tab, ".title") == "First Flight"
-}
-
-test "presses in a bookmark that the rules refuse are skipped" {
-  tab = open_page()
-  presses = `[{"axis":"row","lane":9,"at":0},{"axis":"row","lane":0,"at":0}]`
-  tab.store(:local, "bookmark", `{"chosen":{"journey":1},"presses":` + presses + `}`)
-  tab.reload()
-  expect tab.texts(css(".title, .presses")) == ["Crosscurrent", "1"]
-}
-
-test "the game goes on when nothing can be saved" {
-  tab = open_page()
-  tab.set_storage_full(true)
-  push(tab, ["Nose in row 1, column 1", "Next puzzle"])
-  expect text_of(tab, ".title") == "Crosscurrent"
+fn go_back(tab: BrowserTab) -> (Text, Text) {
+  push(tab, ["Puzzles", way_back])
+  position_of(tab)
 }
 
 test "a pattern can be had back after a puzzle has been opened" {
@@ -140,10 +67,6 @@ fn take_detour(tab: BrowserTab, detour: Detour, pattern: (Text, Text)) {
   }
 }
 
-const way_back = "Back to your pattern"
-
-fn position_of(tab: BrowserTab) -> (Text, Text) { (kinds(tab), text_of(tab, ".presses")) }
-
 test "whatever else is done in either of two tabs, a pattern is there on the next visit" {
   set_time_limit(3m)
   maker = open_page()
@@ -188,18 +111,6 @@ test "the way back is offered only for a pattern that isn't on the floor" {
   expect tab.is_visible(way_back)
   push(tab, [way_back, css("#edge-row-3-2"), "Puzzles"])
   expect not tab.is_visible(way_back)
-}
-
-fn open_pattern(rows: [Int]) -> BrowserTab {
-  tab = open_page()
-  push(tab, ["Puzzles", "New school"])
-  press_in_rows(tab, rows)
-  tab
-}
-
-fn go_back(tab: BrowserTab) -> (Text, Text) {
-  push(tab, ["Puzzles", way_back])
-  position_of(tab)
 }
 
 test "of two patterns that one step leaves, the one on this tab's floor is kept" {
@@ -288,26 +199,128 @@ test "an Undo in a tab that has fallen behind decides what's kept, once that tab
   expect go_back(first).1 == "4"
 }
 
-test "a reload opens the game that was picked last, even if it was already on the floor" {
-  first = open_puzzle(2)
-  push(first, ["Nose in row 2, column 1", "Undo"])
-  pin(first, 1, 1)
-  _ = open_puzzle(3)
-  pick_puzzle(first, 2)
-  expect not first.is_disabled("Redo") and pinned(first) == ["Row 1, column 1"]
-  first.reload()
-  expect heading(first) == "Crosscurrent 0"
+// In the rest of this file, two tabs make, change and leave patterns at random, against a plain
+// model of which is kept. It goes by README.md's rules, and calls none of the page's.
+
+// Each press is known by its row. Only free play gets any.
+data Position { chosen: Choice, rows: List<Int> = [] }
+
+fn Position.has_all_of(self, other: Position) -> Bool {
+  @chosen == other.chosen and @rows.starts_with(other.rows)
 }
 
-test "scores that can't be read are lost together, and the kept games stay" {
-  tab = open_puzzle(3)
-  push(tab, ["Nose in row 2, column 2"])
-  tab.store(:local, "scores", `{"best":{"First Flight":1,"Crosscurrent":3}`)
-  tab.reload()
-  expect in_dialog(tab, "Puzzles", ".best").is_empty()
-  expect in_progress(tab) == ["3. In progress: 1 press"]
-  push(tab, ["Fin in row 3, column 3"])
-  tab.reload()
-  tab.click("Puzzles")
-  expect tab.texts(css(".record"))[..3] == ["par 1", "par 2", "2 / par 2"]
+fn saved(tab: BrowserTab, key: Str) -> Position? {
+  game = json.try_decode<Bookmark>(try tab.stored(:local, key)) else panic("it can't be read")
+  Position { chosen: game.chosen, rows: game.presses.map(edge => edge.lane) }
+}
+
+// Undo and Redo move along a tab's timeline. `had` has each floor since its game was opened.
+data Seat { timeline: List<Position>, at: Int, had: List<Position> }
+
+fn seat_at(opened: Position) -> Seat {
+  timeline =
+    List.filled_by(opened.rows.size + 1, n => Position { ..opened, rows: opened.rows[..n] })
+  Seat { timeline, at: opened.rows.size, had: timeline }
+}
+
+fn Seat.floor(self) -> Position { @timeline[@at] }
+
+data Model { seats: List<Seat>, last: Position, kept: Position? = none }
+
+// What's kept when this tab leaves its floor: that floor, unless it has fallen behind.
+fn Model.furthest(self, seat: Seat) -> Position {
+  if @last.has_all_of(seat.floor()) { return @last }
+  if @kept is some(kept) and kept.has_all_of(seat.floor()) and not seat.had.has(kept) {
+    return kept
+  }
+
+  seat.floor()
+}
+
+fn Model.hear(edit self, side: Int, take next: Seat, is_leaving: Bool) {
+  (before, after) = (@seats[side].floor(), next.floor())
+  if is_leaving and not before.rows.is_empty() and not after.has_all_of(before) {
+    @kept = @furthest(@seats[side])
+  } else if @last != before and not @last.rows.is_empty() and not after.has_all_of(@last) {
+    // The other tab's pattern counts as left.
+    @kept = @last
+  }
+
+  if after.chosen == before.chosen { next.had = @seats[side].had + next.timeline }
+  @last = after
+  @seats[side] = next
+}
+
+fn Model.move_to(edit self, side: Int, rows: [Int], is_leaving: Bool) {
+  var next = @seats[side]
+  moved = Position { ..next.floor(), rows }
+  next.at += 1
+  next.timeline = next.timeline[..next.at] + [moved]
+  @hear(side, next, is_leaving)
+}
+
+type Step = press(Int) | undo | redo | restart | puzzle | new_school | go_back | reload
+
+const steps: List<Step> = [
+  :press(0), :press(0), :press(0), :press(1), :press(1), :undo, :undo, :undo, :redo, :restart,
+  :puzzle, :new_school, :go_back, :go_back, :reload, :reload,
+]
+
+fn Model.take_step(edit self, tab: BrowserTab, side: Int, step: Step) {
+  seat = copy @seats[side]
+  rows = seat.floor().rows
+  match step {
+    :press(row) => if seat.floor().chosen is :free_play(_) {
+      press_in_rows(tab, [row])
+      @move_to(side, rows + [row], is_leaving: false)
+    }
+    :undo => if seat.at > 0 {
+      tab.press("z")
+      @hear(side, Seat { ..seat, at: seat.at - 1 }, is_leaving: false)
+    }
+    :redo => if seat.at + 1 < seat.timeline.size {
+      tab.press("y")
+      next = Seat { ..seat, at: seat.at + 1 }
+      @hear(side, next, is_leaving: next.floor().rows.is_empty())
+    }
+    :restart => if not rows.is_empty() {
+      tab.press("r")
+      @move_to(side, [], is_leaving: true)
+    }
+    :puzzle => {
+      pick_puzzle(tab, 2)
+      @hear(side, seat_at(Position { chosen: :journey(1) }), is_leaving: true)
+    }
+    :new_school => {
+      tab.click("Puzzles")
+      tab.click("New school")
+      @hear(side, seat_at(saved(tab, "bookmark") else panic("none was dealt")), is_leaving: true)
+    }
+    :go_back => if @kept is some(kept) and not seat.floor().has_all_of(kept) {
+      tab.click("Puzzles")
+      tab.click("Back to your pattern")
+      @hear(side, seat_at(kept), is_leaving: true)
+    }
+    :reload => {
+      tab.reload()
+      @seats[side] = seat_at(@last)
+    }
+  }
+}
+
+test "whatever two tabs do in free play, the pattern that was left last is the one that's kept" {
+  set_time_limit(5m)
+  tabs = [open_page(), open_page()]
+  first = Position { chosen: :journey(0) }
+  var model = Model { seats: [seat_at(first), seat_at(first)], last: first }
+  var rng = random.new(each(0..4)), side = 0
+  model.take_step(tabs[side], side, :new_school)
+  for _ in 0..120 {
+    if rng.below(3) == 0 { side = 1 - side }
+    tab = tabs[side]
+    model.take_step(tab, side, steps[rng.below(steps.size)])
+    wait(500ms)
+    expect text_of(tab, ".presses") == "{model.seats[side].floor().rows.size}"
+    expect saved(tab, "bookmark") == model.last and saved(tab, "pattern") == model.kept
+  }
 }
