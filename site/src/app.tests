@@ -1,7 +1,23 @@
 import test_tabs { BrowserTab, css, open_tab, wait }
-import ./page_helpers { kinds, open_page, open_puzzle, pick_puzzle, push }
+import ./page_helpers { kinds, open_page, open_puzzle, pick_puzzle, push, target_kinds, text_of }
 
 with test_tabs
+
+test "README.md's example goes from Crosscurrent's start to its win and its print" {
+  tab = open_page()
+  push(tab, ["Puzzles", css(".name", text: "2. Crosscurrent")])
+  expect kinds(tab) == "ffff" + "ffff" + "ffff" and target_kinds(tab) == "fcff" + "cbcc" + "fcff"
+  push(tab, ["Nose in row 2, column 1"])
+  expect kinds(tab) == "ffff" + "cccc" + "ffff"
+  push(tab, ["Fin in row 3, column 2"])
+  expect kinds(tab) == "fcff" + "cbcc" + "fcff" and tab.count(css(".victory .earned")) == 3
+  expect text_of(tab, ".verdict") == "Matched in 2 presses. It can't be done in fewer."
+
+  push(tab, ["Save pattern", "Save SVG"])
+  [file] = tab.downloads() else panic("there should be one download")
+  expect file.name == "crosscurrent.svg" and file.text().contains(">Crosscurrent<")
+  expect file.text().contains(">Fish Into Birds, matched in 2 presses<")
+}
 
 test "pressing a nose changes the creatures to its right, and a beak changes them back" {
   tab = open_tab("/")
