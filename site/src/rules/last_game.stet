@@ -14,8 +14,4 @@ pub data LastGame {
 
 pub LastGame is Json
 
-pub fn of(game: Bookmark) -> LastGame {
-  LastGame { chosen: game.chosen, presses: game.presses, knows_shelf: true }
-}
-
 pub fn LastGame.bookmark(self) -> Bookmark { Bookmark { chosen: @chosen, presses: @presses } }

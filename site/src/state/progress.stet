@@ -61,7 +61,7 @@ pub fn save_step(step: Step, played: Game) {
   @saved_last.read_again()
   replaced = copy @saved_last.value
   keep_left_pattern(step, replaced.bookmark())
-  @saved_last.set(last_game.of(step.to))
+  @saved_last.set(LastGame { chosen: step.to.chosen, presses: step.to.presses, knows_shelf: true })
 
   // These three also try again where a save has failed, since there may be room by now.
   save_shelf(step, replaced)
